@@ -1,0 +1,63 @@
+// Who can get to what through mode bits, by Linux's rule.
+import ./modes { Mode, Right }
+import ./trees { Tree, top }
+
+// The spec functions are about someone who is in `groups`, isn't root and owns nothing in the tree.
+// `modes` has a mode for each inode, so that they can also describe modes that are only planned.
+
+// Whether the mode of the entry `at` gives that person the right. Only one class applies.
+pub spec fn allows(tree: Tree, modes: [Mode], groups: [Int], at: Int, right: Right) -> Bool {
+  entry = tree.entries.get(at) else return false
+  inode = tree.inodes.get(entry.inode) else return false
+  mode = modes.get(entry.inode) else return false
+  if groups.has(inode.group) { mode.group.has(right) } else { mode.others.has(right) }
+}
+
+// Whether they can pass every folder from the top down to the entry.
+pub spec fn reaches(tree: Tree, modes: [Mode], groups: [Int], at: Int) -> Bool {
+  decreases max(at, 0)
+
+  if at <= top or at >= tree.entries.size { return at == top }
+  parent = tree.entries[at].parent
+  reaches(tree, modes, groups, parent) and allows(tree, modes, groups, parent, :executing)
+}
+
+pub spec fn can(tree: Tree, modes: [Mode], groups: [Int], at: Int, right: Right) -> Bool {
+  reaches(tree, modes, groups, at) and allows(tree, modes, groups, at, right)
+}
+
+// Returns, for each entry, whether someone in just this one group can get to it.
+pub fn reached_by(tree: Tree, modes: [Mode], group: Int) -> List<Bool> {
+  require modes.size == tree.inodes.size
+  claim result.size == tree.entries.size
+  claim every at in 0..result.size { result[at] == reaches(tree, modes, [group], at) }
+
+  var reached: List<Bool> = [true]
+  for at in 1..tree.entries.size {
+    invariant reached.size == at
+    invariant every done in 0..at { reached[done] == reaches(tree, modes, [group], done) }
+
+    parent = tree.entries[at].parent
+    reached.push(reached[parent] and allows_member(tree, modes, group, parent, :executing))
+  }
+
+  reached
+}
+
+// Returns, for each entry, whether someone in just this one group can read or list it.
+pub fn readable_by(tree: Tree, modes: [Mode], group: Int) -> List<Bool> {
+  require modes.size == tree.inodes.size
+  claim result.size == tree.entries.size
+  claim every at in 0..result.size { result[at] == can(tree, modes, [group], at, :reading) }
+
+  reached = reached_by(tree, modes, group)
+  List.filled_by(
+    reached.size,
+    at => reached[at] and allows_member(tree, modes, group, at, :reading),
+  )
+}
+
+fn allows_member(tree: Tree, modes: [Mode], group: Int, at: Size, right: Right) -> Bool {
+  mode = modes[tree.entries[at].inode]
+  if tree.inode_at(at).group == group { mode.group.has(right) } else { mode.others.has(right) }
+}

@@ -1,0 +1,64 @@
+// A picture of a tree at one moment. Names and inodes are kept apart, since hard links give one
+// inode several names, and the mode belongs to the inode.
+import ./modes { Mode }
+
+// A `special` file is a pipe, a socket or a device.
+pub type Kind = file | folder | symlink | special
+
+pub data Inode {
+  kind: Kind,
+  mode: Mode,
+  owner: Int,
+  group: Int,
+  links: Int = 1,  // how many names it has, inside the tree or not
+}
+
+// One name. `parent` is a position in the tree's entries, and `inode` one in its inodes.
+pub data Entry { name: Text, parent: Size, inode: Size }
+
+// The position of the top folder, among both the entries and the inodes. It's its own parent.
+pub const top = 0
+
+pub type Tree { pub readonly entries: List<Entry>, pub readonly inodes: List<Inode> }
+  claim @entries.size > 0
+  claim every entry in @entries { entry.inode < @inodes.size }
+  // A folder comes before what's in it, so one pass can carry a fact down or up the tree.
+  claim every at in 1..@entries.size { @entries[at].parent < at }
+
+pub fn Tree.new(take folder: Inode) -> Tree {
+  Tree { entries: [Entry { name: ".", parent: top, inode: top }], inodes: [folder] }
+}
+
+// Adds an inode with its first name, and returns the position of that name.
+pub fn Tree.add(edit self, parent: Size, name: Str, take inode: Inode) -> Size {
+  require parent < @entries.size
+
+  @inodes.push(inode)
+  @add_link(parent, name, @inodes.size - 1)
+}
+
+// Adds another name for an inode, and returns the position of that name.
+pub fn Tree.add_link(edit self, parent: Size, name: Str, inode: Size) -> Size {
+  require parent < @entries.size, inode < @inodes.size
+
+  @entries.push(Entry { name, parent, inode })
+  @entries.size - 1
+}
+
+pub fn Tree.inode_at(self, at: Size) -> read Inode { @inodes[@entries[at].inode] }
+
+// Returns the mode of each inode.
+pub fn Tree.modes(self) -> List<Mode> { @inodes.map(inode => inode.mode) }
+
+// Returns the path from the top folder, such as "minutes/march.txt", or "." for the top itself.
+pub fn Tree.path(self, at: Size) -> Text {
+  if at == top { return "." }
+  var names = List<Str>(), here = at
+  while here != top {
+    names.push(@entries[here].name)
+    here = @entries[here].parent
+  }
+
+  names.reverse()
+  names.join("/")
+}
