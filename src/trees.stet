@@ -5,12 +5,16 @@ import ./modes { Mode }
 // A `special` file is a pipe, a socket or a device.
 pub type Kind = file | folder | symlink | special
 
+pub data Identity { device: Int, number: Int }
+
 pub data Inode {
+  identity: Identity = Identity { device: 0, number: 0 },
   kind: Kind,
   mode: Mode,
   owner: Int,
   group: Int,
-  links: Int = 1,  // how many names it has, inside the tree or not
+  links: Int = 1,            // how many names it has, inside the tree or not
+  is_examined: Bool = true,  // false if we weren't allowed to open it
 }
 
 // One name. `parent` is a position in the tree's entries, and `inode` one in its inodes.
