@@ -1,16 +1,15 @@
 // The command line, and the order in which each command does its work.
 import cli
 import io
+import ./accounts
 import ./report
 import ./scan
 
 // Sets modes so that a group can read exactly a chosen set of files.
 data Options {
-  group: GroupId,  // the number of the group that's to read
+  group: Text,  // the group that's to read, by name or number
   command: Command,
 }
-
-type GroupId = Int where 0 <= it < 0xffff_ffff
 
 type Command =
   | show(tree: cli.File)  // print what the group can read now
@@ -26,8 +25,9 @@ fn show(top_path: Path, group: Int) -> u8 {
 }
 
 fn run(options: Options) -> u8 {
+  group = accounts.group_id(options.group)
   match options.command {
-    :show(tree) => show(tree.path(), options.group)
+    :show(tree) => show(tree.path(), group)
   }
 }
 

@@ -1,4 +1,5 @@
 // These tests run the real main on a simulated machine.
+import exec { Script }
 import file_details
 import server/scenarios { CommandResult, main_host, run_command }
 import ./machines
@@ -42,5 +43,17 @@ test "a tree that's missing is an error" with scenarios {
   with_tree("./ 0700 staff", () => {
     expect run_command("show -g 100 nowhere")
       == CommandResult { exit_code: 2, stderr: "open-only: \"nowhere\": no such file or folder\n" }
+  })
+}
+
+test "a group can be given by its name" with scenarios {
+  with_tree("./ 0750 staff", () => {
+    Exec.register("/usr/bin/getent", Script { code: 2 })
+    Exec.register("/usr/bin/getent", Script { steps: [:stdout("staff:x:100:ute,jan\n")] }, [
+      "staff",
+    ])
+    expect run_command("show -g staff tree") == CommandResult { stdout: "listable .\n" }
+    expect run_command("show -g stuff tree")
+      == CommandResult { exit_code: 2, stderr: "open-only: there's no group named stuff\n" }
   })
 }

@@ -18,7 +18,7 @@ expect_text() {
   grep -qF -- "$2" "$1" || { echo "expected '$2' in $1, but got: $(cat "$1")"; exit 1; }
 }
 
-group=$(id -g)
+group=$(id -gn)
 mkdir -m 710 tree
 touch tree/loose tree/own
 chmod 644 tree/loose
@@ -28,6 +28,9 @@ echo 'readable loose' | diff - out
 
 expect_exit 2 "$PROGRAM" show -g "$group" missing
 expect_text err 'no such file or folder'
+
+expect_exit 2 "$PROGRAM" show -g no-such-group tree
+expect_text err "there's no group named"
 
 expect_exit 0 "$PROGRAM" --help
 expect_text out usage
