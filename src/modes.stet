@@ -28,6 +28,22 @@ pub fn Rights.has(self, right: Right) -> Bool {
   }
 }
 
+pub fn Rights.union(self, other: Rights) -> Rights {
+  Rights {
+    can_read: @can_read or other.can_read,
+    can_write: @can_write or other.can_write,
+    can_execute: @can_execute or other.can_execute,
+  }
+}
+
+pub fn Rights.intersection(self, other: Rights) -> Rights {
+  Rights {
+    can_read: @can_read and other.can_read,
+    can_write: @can_write and other.can_write,
+    can_execute: @can_execute and other.can_execute,
+  }
+}
+
 // The first two octal digits: set-user-ID, set-group-ID and sticky, and then the owner's rights.
 pub type UpperBits = Int where 0 <= it <= 0o77
 
@@ -40,6 +56,18 @@ pub fn Mode.of(bits: Bits) -> Mode {
 }
 
 pub fn Mode.bits(self) -> Bits { @upper * 64 + @group.digit() * 8 + @others.digit() }
+
+// Keeps only the rights that `other` gives too.
+pub fn Mode.limited_to(self, other: Mode) -> Mode {
+  Mode {
+    ..self,
+    group: @group.intersection(other.group),
+    others: @others.intersection(other.others),
+  }
+}
+
+// Whether this gives no right that `other` doesn't.
+pub fn Mode.is_within(self, other: Mode) -> Bool { @limited_to(other) == self }
 
 pub fn Mode.octal(self) -> Text { @bits().to_radix(8, 4) }
 

@@ -1,0 +1,155 @@
+// Chooses a mode for each inode. A paper is shared, along with the folders on the way to it, and
+// everything else in those folders is closed. What's behind a closed folder is left as it is.
+import ./arrivals { Arrivals }
+import ./modes { Mode, Rights, no_rights }
+import ./trees { Inode, Tree, top }
+
+pub data Request {
+  group: Int,
+  papers: List<Size>,           // the listed entries
+  allows_others: Bool = false,  // whether people outside the group may come to read the papers
+}
+
+pub type Cause =
+  | other_group  // Only the bits for everyone could open the paper.
+
+// The entry that keeps a paper from being shared. It may be the paper itself.
+pub data Obstacle { at: Size, cause: Cause }
+
+// A paper with no obstacle can be read under the plan.
+pub data Outcome { paper: Size, obstacle: Obstacle? }
+
+// `modes` has one for each inode, and `outcomes` one for each listed paper.
+pub data Plan { modes: List<Mode>, outcomes: List<Outcome> }
+
+pub fn plan(tree: Tree, request: Request) -> Plan {
+  planner = Planner { tree, request, arrivals: arrivals_if_opened(tree, request.group) }
+  verdicts = planner.verdicts()
+  outcomes =
+    request.papers.map(paper => Outcome { paper, obstacle: obstacle_to(tree, verdicts, paper) })
+  Plan { modes: planner.choose_modes(verdicts, outcomes), outcomes }
+}
+
+type Planner { tree: read Tree, request: read Request, arrivals: List<Arrivals> }
+
+const to_read = Rights { can_read: true }
+const to_pass = Rights { can_execute: true }
+const to_list = Rights { can_read: true, can_execute: true }
+
+// Returns who would arrive at each entry if every folder above it were opened. An entry's mode only
+// matters in that case, so this doesn't depend on which papers are shared in the end.
+fn arrivals_if_opened(tree: Tree, group: Int) -> List<Arrivals> {
+  var found: List<Arrivals> = [Arrivals { group }]
+  for entry in tree.entries[1..] {
+    folder = tree.inode_at(entry.parent)
+    outer = found[entry.parent]
+    found.push(outer.inside(folder, shared_mode(folder, folder.mode, outer, to_pass)))
+  }
+
+  found
+}
+
+// Returns `mode` changed to give every member these rights, and no newcomer any others.
+fn shared_mode(inode: Inode, mode: Mode, here: Arrivals, rights: Rights) -> Mode {
+  if inode.group == here.group {
+    others = if here.exposes_other_bits(inode) {
+      no_rights
+    } else {
+      mode.others.intersection(rights)
+    }
+
+    return Mode { ..mode, group: rights, others }
+  }
+
+  // A member who is also in the inode's own group is judged by that group's bits.
+  group = if here.exposes_group_bits(inode) { rights } else { mode.group.union(rights) }
+  Mode { ..mode, group, others: rights }
+}
+
+// Returns `mode` changed to give nothing to members or newcomers. Another group keeps its bits if
+// none of its people is new here.
+fn closed_mode(inode: Inode, mode: Mode, here: Arrivals) -> Mode {
+  if inode.kind is :symlink { return mode }  // Linux ignores its mode.
+
+  is_exposed = inode.group == here.group or here.exposes_group_bits(inode)
+  Mode { ..mode, group: if is_exposed { no_rights } else { mode.group }, others: no_rights }
+}
+
+// What could be done with an entry, supposing that the folders above it can be opened.
+type Verdict = share(Rights) | unwanted | refuse(Obstacle)
+
+// What the verdicts on a folder's entries add up to.
+data Contents { has_shared: Bool = false, has_hidden: Bool = false }
+
+// Judges each entry after all that's inside it.
+fn Planner.verdicts(self) -> List<Verdict> {
+  count = @tree.entries.size
+  var verdicts = List.filled(count, Verdict.unwanted), contents = List.filled(count, Contents {})
+  for paper in @request.papers { verdicts[paper] = @paper_verdict(paper) }
+
+  for at, entry in reverse @tree.entries {
+    if contents[at].has_shared { verdicts[at] = @folder_verdict(at, contents[at]) }
+    if at == top { break }
+
+    edit siblings = contents[entry.parent]
+    if verdicts[at] is :share(_) { siblings.has_shared = true } else { siblings.has_hidden = true }
+  }
+
+  verdicts
+}
+
+fn Planner.paper_verdict(self, at: Size) -> Verdict {
+  if not @stays_in_group(at, to_read) { return :refuse(Obstacle { at, cause: :other_group }) }
+  :share(to_read)
+}
+
+fn Planner.folder_verdict(self, at: Size, contents: Contents) -> Verdict {
+  may_list = not contents.has_hidden and @stays_in_group(at, to_list)
+  :share(if may_list { to_list } else { to_pass })
+}
+
+// Whether the group can be given these rights without giving them to anyone new outside it.
+fn Planner.stays_in_group(self, at: Size, rights: Rights) -> Bool {
+  inode = @tree.inode_at(at)
+  here = @arrivals[at]
+  if inode.group == @request.group or @request.allows_others { return true }
+  if inode.kind is :file and inode.links > 1 { return false }  // Others may get to another name.
+
+  is_open_already = shared_mode(inode, inode.mode, here, rights).is_within(inode.mode)
+  here.only_members or (here.newcomers == :nobody and is_open_already)
+}
+
+// Returns the obstacle that's nearest to the paper.
+fn obstacle_to(tree: Tree, verdicts: [Verdict], paper: Size) -> Obstacle? {
+  var at = paper
+  loop {
+    if verdicts[at] is :refuse(obstacle) { return obstacle }
+    if at == top { return none }
+    at = tree.entries[at].parent
+  }
+}
+
+fn Planner.choose_modes(self, verdicts: [Verdict], outcomes: [Outcome]) -> List<Mode> {
+  var is_granted = List.filled(@tree.inodes.size, false)
+  for outcome in outcomes {
+    if outcome.obstacle is none { is_granted[@tree.entries[outcome.paper].inode] = true }
+  }
+
+  // An inode's mode has to suit each of its names that's in an open folder.
+  var chosen = @tree.modes(), is_open = List.filled(@tree.entries.size, false)
+  for at, entry in @tree.entries {
+    if at != top and not is_open[entry.parent] { continue }
+    inode = @tree.inode_at(at)
+    edit mode = chosen[entry.inode]
+    if inode.kind is :folder and verdicts[at] is :share(rights) {
+      is_open[at] = true
+      mode = shared_mode(inode, mode, @arrivals[at], rights)
+    } else if is_granted[entry.inode] {
+      mode = shared_mode(inode, mode, @arrivals[at], to_read)
+    } else {
+      mode = closed_mode(inode, mode, @arrivals[at])
+    }
+  }
+
+  chosen
+}

@@ -1,0 +1,92 @@
+import ./sketches { position, sketch, staff }
+
+fn request_for(tree: Tree, papers: Str) -> Request {
+  Request { group: staff, papers: papers.words().map(path => position(tree, path)) }
+}
+
+// Returns each mode that would change, and each refusal.
+fn summary(tree: Tree, request: Request) -> Text {
+  planned = plan(tree, request)
+  var parts = List<Text>()
+  for at, entry in tree.entries {
+    mode = planned.modes[entry.inode]
+    if mode != tree.inode_at(at).mode { parts.push("{tree.path(at)} {mode.octal()}") }
+  }
+
+  for outcome in planned.outcomes {
+    obstacle = outcome.obstacle else continue
+    parts.push("{tree.path(outcome.paper)} refused at {tree.path(obstacle.at)}: {obstacle.cause}")
+  }
+
+  parts.join(", ")
+}
+
+fn changes(text: Str, papers: Str) -> Text {
+  tree = sketch(text)
+  summary(tree, request_for(tree, papers))
+}
+
+test "the way to a paper is opened, and its neighbors are closed" {
+  tree = """
+    ./ 2700 staff
+    cases/ 2755 staff
+    cases/loose 0644 staff
+    link 0777 staff symlink
+    minutes/ 0700 staff
+    minutes/draft 0666 staff
+    minutes/march 0600 staff
+    pipe 0622 council special
+    """
+  expect changes(tree, "minutes/march")
+    == ". 2710, cases 2700, minutes 0710, minutes/draft 0600, minutes/march 0640, pipe 0600"
+}
+
+test "a folder is listable only if each name in it is a paper or on the way to one" {
+  tree = "./ 0700 staff\nd/ 0700 staff\nd/a 0640 staff\nd/b 0600 staff"
+  expect changes(tree, "d/a d/b") == ". 0750, d 0750, d/b 0640"
+  expect changes(tree, "d/a") == ". 0750, d 0710"
+  expect changes("{tree}\nempty/ 0700 staff", "d/a") == ". 0710, d 0710"
+  expect changes("{tree}\nlink 0777 staff symlink", "d/a") == ". 0710, d 0710"
+}
+
+test "what the group could read before is closed if it isn't listed" {
+  tree = "./ 0755 staff\na 0644 staff\nb 0644 staff\nc 0664 council"
+  expect changes(tree, "a") == ". 0711, b 0600, c 0660"
+  expect changes(tree, "") == ". 0700"
+}
+
+test "the group is left with no right to write, or to run a paper" {
+  expect changes("./ 0700 staff\nd/ 0777 staff\nd/a 4777 staff", "d/a")
+    == ". 0750, d 0755, d/a 4744"
+}
+
+test "the council keeps its own files when its folders are opened" {
+  tree = "./ 0770 council\na 0644 staff\nours 0664 council\npay 0660 finance"
+  expect changes(tree, "a") == ". 0771, a 0640, ours 0660, pay 0600"
+}
+
+test "a member who is also in a folder's own group isn't locked out" {
+  expect changes("./ 0700 council\na 0640 staff\nb 0640 council", "a") == ". 0711, b 0600"
+}
+
+test "another group's paper is refused if outsiders would come to read it" {
+  tree = sketch("./ 0770 council\na 0660 council")
+  request = request_for(tree, "a")
+  expect summary(tree, request) == "a refused at a: other_group"
+  expect summary(tree, Request { ..request, allows_others: true }) == ". 0775, a 0664"
+}
+
+test "another group's paper is shared if only members get to it, or if everyone did already" {
+  expect changes("./ 0700 staff\na 0600 council", "a") == ". 0750, a 0644"
+  expect changes("./ 0755 council\na 0644 council", "a") == ""
+}
+
+test "a paper's other name is neither closed nor shown" {
+  tree = "./ 0700 staff\na 0600 staff links=2\nalias = a"
+  expect changes(tree, "a") == ". 0710, a 0640, alias 0640"
+}
+
+test "an unlisted file is closed under each of its names" {
+  tree = "./ 0700 staff\nshut/ 0700 staff\nshut/x 0640 staff links=2\nalias = shut/x\na 0640 staff"
+  expect changes(tree, "a") == ". 0710, shut/x 0600, alias 0600"
+}
