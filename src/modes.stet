@@ -57,6 +57,8 @@ pub fn Mode.of(bits: Bits) -> Mode {
 
 pub fn Mode.bits(self) -> Bits { @upper * 64 + @group.digit() * 8 + @others.digit() }
 
+pub fn Mode.is_setgid(self) -> Bool { (@upper & 0o20) != 0 }
+
 // Keeps only the rights that `other` gives too.
 pub fn Mode.limited_to(self, other: Mode) -> Mode {
   Mode {

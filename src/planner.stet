@@ -2,6 +2,7 @@
 // everything else in those folders is closed. What's behind a closed folder is left as it is.
 import ./arrivals { Arrivals }
 import ./modes { Mode, Rights, no_rights }
+import ./restraints { Restraint }
 import ./trees { Inode, Tree, top }
 
 pub data Request {
@@ -11,7 +12,9 @@ pub data Request {
 }
 
 pub type Cause =
-  | other_group  // Only the bits for everyone could open the paper.
+  | other_group              // Only the bits for everyone could open the paper.
+  | cannot_share(Restraint)  // It's the paper or on the way to it, and needs another mode.
+  | cannot_close(Restraint)  // It would be exposed by opening the folder that it's in.
 
 // The entry that keeps a paper from being shared. It may be the paper itself.
 pub data Obstacle { at: Size, cause: Cause }
@@ -22,15 +25,28 @@ pub data Outcome { paper: Size, obstacle: Obstacle? }
 // `modes` has one for each inode, and `outcomes` one for each listed paper.
 pub data Plan { modes: List<Mode>, outcomes: List<Outcome> }
 
-pub fn plan(tree: Tree, request: Request) -> Plan {
-  planner = Planner { tree, request, arrivals: arrivals_if_opened(tree, request.group) }
+// The top folder is open to the group, and can neither stay so nor be closed.
+pub data CannotCloseTop { restraint: Restraint }
+
+// `restraints` has one for each inode.
+pub fn plan(tree: Tree, request: Request, restraints: [Restraint?]) -> Plan {
+  planner = Planner { tree, request, restraints, arrivals: arrivals_if_opened(tree, request.group) }
   verdicts = planner.verdicts()
+  if verdicts[top] is not :share(_) and planner.closing_restraint(top) is some(restraint) {
+    fail CannotCloseTop { restraint }
+  }
+
   outcomes =
     request.papers.map(paper => Outcome { paper, obstacle: obstacle_to(tree, verdicts, paper) })
   Plan { modes: planner.choose_modes(verdicts, outcomes), outcomes }
 }
 
-type Planner { tree: read Tree, request: read Request, arrivals: List<Arrivals> }
+type Planner {
+  tree: read Tree,
+  request: read Request,
+  restraints: [Restraint?],
+  arrivals: List<Arrivals>,
+}
 
 const to_read = Rights { can_read: true }
 const to_pass = Rights { can_execute: true }
@@ -79,20 +95,30 @@ fn closed_mode(inode: Inode, mode: Mode, here: Arrivals) -> Mode {
 type Verdict = share(Rights) | unwanted | refuse(Obstacle)
 
 // What the verdicts on a folder's entries add up to.
-data Contents { has_shared: Bool = false, has_hidden: Bool = false }
+data Contents { has_shared: Bool = false, has_hidden: Bool = false, obstacle: Obstacle? = none }
 
 // Judges each entry after all that's inside it.
 fn Planner.verdicts(self) -> List<Verdict> {
   count = @tree.entries.size
   var verdicts = List.filled(count, Verdict.unwanted), contents = List.filled(count, Contents {})
-  for paper in @request.papers { verdicts[paper] = @paper_verdict(paper) }
+  var is_paper = List.filled(@tree.inodes.size, false)
+  for paper in @request.papers {
+    verdicts[paper] = @paper_verdict(paper)
+    if verdicts[paper] is :share(_) { is_paper[@tree.entries[paper].inode] = true }
+  }
 
   for at, entry in reverse @tree.entries {
     if contents[at].has_shared { verdicts[at] = @folder_verdict(at, contents[at]) }
     if at == top { break }
 
     edit siblings = contents[entry.parent]
-    if verdicts[at] is :share(_) { siblings.has_shared = true } else { siblings.has_hidden = true }
+    if verdicts[at] is :share(_) {
+      siblings.has_shared = true
+      continue
+    }
+
+    siblings.has_hidden = true
+    if @neighbor_obstacle(at, is_paper[entry.inode]) is some(found) { siblings.obstacle = found }
   }
 
   verdicts
@@ -100,12 +126,39 @@ fn Planner.verdicts(self) -> List<Verdict> {
 
 fn Planner.paper_verdict(self, at: Size) -> Verdict {
   if not @stays_in_group(at, to_read) { return :refuse(Obstacle { at, cause: :other_group }) }
-  :share(to_read)
+  @sharing_verdict(at, to_read)
 }
 
 fn Planner.folder_verdict(self, at: Size, contents: Contents) -> Verdict {
+  if contents.obstacle is some(obstacle) { return :refuse(obstacle) }
   may_list = not contents.has_hidden and @stays_in_group(at, to_list)
-  :share(if may_list { to_list } else { to_pass })
+  if may_list and @sharing_restraint(at, to_list) is none { return :share(to_list) }
+  @sharing_verdict(at, to_pass)
+}
+
+fn Planner.sharing_verdict(self, at: Size, rights: Rights) -> Verdict {
+  restraint = @sharing_restraint(at, rights) else return :share(rights)
+  :refuse(Obstacle { at, cause: :cannot_share(restraint) })
+}
+
+// Returns why an entry that isn't shared keeps its folder from being opened. It may be another
+// name for a paper, and then it needn't be closed.
+fn Planner.neighbor_obstacle(self, at: Size, is_paper: Bool) -> Obstacle? {
+  restraint = if is_paper { @sharing_restraint(at, to_read) } else { @closing_restraint(at) }
+  Obstacle { at, cause: :cannot_close(try restraint) }
+}
+
+// A restraint is only in the way if the inode needs another mode.
+fn Planner.sharing_restraint(self, at: Size, rights: Rights) -> Restraint? {
+  inode = @tree.inode_at(at)
+  if shared_mode(inode, inode.mode, @arrivals[at], rights) == inode.mode { return none }
+  @restraints[@tree.entries[at].inode]
+}
+
+fn Planner.closing_restraint(self, at: Size) -> Restraint? {
+  inode = @tree.inode_at(at)
+  if closed_mode(inode, inode.mode, @arrivals[at]) == inode.mode { return none }
+  @restraints[@tree.entries[at].inode]
 }
 
 // Whether the group can be given these rights without giving them to anyone new outside it.
@@ -146,7 +199,7 @@ fn Planner.choose_modes(self, verdicts: [Verdict], outcomes: [Outcome]) -> List<
       mode = shared_mode(inode, mode, @arrivals[at], rights)
     } else if is_granted[entry.inode] {
       mode = shared_mode(inode, mode, @arrivals[at], to_read)
-    } else {
+    } else if @restraints[entry.inode] is none {
       mode = closed_mode(inode, mode, @arrivals[at])
     }
   }

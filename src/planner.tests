@@ -1,12 +1,13 @@
-import ./sketches { position, sketch, staff }
+import ./restraints { Account }
+import ./sketches { council, position, sketch, staff }
 
 fn request_for(tree: Tree, papers: Str) -> Request {
   Request { group: staff, papers: papers.words().map(path => position(tree, path)) }
 }
 
 // Returns each mode that would change, and each refusal.
-fn summary(tree: Tree, request: Request) -> Text {
-  planned = plan(tree, request)
+fn summary(tree: Tree, request: Request, operator: Account = Account { user: 0 }) -> Text {
+  planned = plan(tree, request, restraints.find(tree, operator))
   var parts = List<Text>()
   for at, entry in tree.entries {
     mode = planned.modes[entry.inode]
@@ -89,4 +90,62 @@ test "a paper's other name is neither closed nor shown" {
 test "an unlisted file is closed under each of its names" {
   tree = "./ 0700 staff\nshut/ 0700 staff\nshut/x 0640 staff links=2\nalias = shut/x\na 0640 staff"
   expect changes(tree, "a") == ". 0710, shut/x 0600, alias 0600"
+}
+
+test "a paper with a link outside the tree is shared only if its mode can stay" {
+  expect changes("./ 0700 staff\na 0600 staff links=2", "a")
+    == "a refused at a: cannot_share(outside_links)"
+  expect changes("./ 0700 staff\na 0664 staff links=2", "a")
+    == "a refused at a: cannot_share(outside_links)"
+  expect changes("./ 0700 staff\na 0644 staff links=2", "a") == ". 0750"
+}
+
+test "a loose neighbor with a link outside the tree keeps its folder closed" {
+  tree = """
+    ./ 0700 staff
+    a 0600 staff
+    d/ 0750 staff
+    d/b 0600 staff
+    d/loose 0640 staff links=3
+    d/again = d/loose
+    d/e/ 0700 staff
+    d/e/c 0600 staff
+    """
+  refusal = "refused at d/loose: cannot_close(outside_links)"
+  expect changes(tree, "a d/b d/e/c") == ". 0710, a 0640, d 0700, d/b {refusal}, d/e/c {refusal}"
+}
+
+test "a neighbor with a link outside the tree is no obstacle if it's tight or behind a folder" {
+  tree = "./ 0700 staff\na 0640 staff\nb 0600 staff links=2\nd/ 0755 staff\nd/c 0644 staff links=2"
+  expect changes(tree, "a") == ". 0710, d 0700"
+}
+
+test "an operator who isn't root plans around what they can't change" {
+  tree = sketch("""
+    ./ 0770 council owner=7
+    a 0600 staff owner=8
+    ours/ 0711 staff owner=7
+    ours/b 0600 staff owner=7
+    theirs/ 0771 council owner=8
+    theirs/c 0600 staff owner=7
+    """)
+  operator = Account { user: 7, groups: [council] }
+  expect summary(tree, request_for(tree, "a theirs/c"), operator)
+    == ". 0771, ours 0700, theirs/c 0640, a refused at a: cannot_share(not_ours)"
+  expect summary(tree, request_for(tree, "ours/b"), operator)
+    == "ours/b refused at theirs: cannot_close(not_ours)"
+}
+
+test "a set-group-ID bit isn't lost" {
+  tree = sketch("./ 2700 staff owner=7\na 0640 staff owner=7")
+  request = request_for(tree, "a")
+  expect summary(tree, request, Account { user: 7 }) == "a refused at .: cannot_share(setgid)"
+  expect summary(tree, request, Account { user: 7, groups: [staff] }) == ". 2750"
+}
+
+test "there's no plan if the top folder is open and can't be changed" {
+  tree = sketch("./ 0750 staff owner=8\na 0640 staff owner=7\nb 0640 staff owner=7")
+  expect summary(tree, request_for(tree, "a"), Account { user: 7 }) fails CannotCloseTop {
+    restraint: :not_ours,
+  }
 }

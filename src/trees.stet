@@ -54,6 +54,18 @@ pub fn Tree.inode_at(self, at: Size) -> read Inode { @inodes[@entries[at].inode]
 // Returns the mode of each inode.
 pub fn Tree.modes(self) -> List<Mode> { @inodes.map(inode => inode.mode) }
 
+// Returns how many names each inode has in the tree.
+pub fn Tree.name_counts(self) -> List<Int> {
+  claim result.size == @inodes.size
+  claim every inode in 0..result.size {
+    result[inode] == @entries.count(entry => entry.inode == inode)
+  }
+
+  var counts = List.filled(@inodes.size, 0)
+  for entry in @entries { counts[entry.inode] += 1 }
+  counts
+}
+
 // Returns the path from the top folder, such as "minutes/march.txt", or "." for the top itself.
 pub fn Tree.path(self, at: Size) -> Text {
   if at == top { return "." }
