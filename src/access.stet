@@ -61,3 +61,37 @@ fn allows_member(tree: Tree, modes: [Mode], group: Int, at: Size, right: Right) 
   mode = modes[tree.entries[at].inode]
   if tree.inode_at(at).group == group { mode.group.has(right) } else { mode.others.has(right) }
 }
+
+// Returns, for each entry, whether all members can read it, whatever other groups they're in.
+pub fn readable_by_every_member(tree: Tree, modes: [Mode], group: Int) -> List<Bool> {
+  require modes.size == tree.inodes.size
+  claim result.size == tree.entries.size
+  claim every at in 0..result.size {
+    every groups: List<Int> {
+      if result[at] and groups.has(group) { can(tree, modes, groups, at, :reading) }
+    }
+  }
+
+  var reached: List<Bool> = [true]
+  for at in 1..tree.entries.size {
+    invariant reached.size == at
+    invariant every done in 0..at {
+      every groups: List<Int> {
+        if reached[done] and groups.has(group) { reaches(tree, modes, groups, done) }
+      }
+    }
+
+    parent = tree.entries[at].parent
+    reached.push(reached[parent] and allows_every_member(tree, modes, group, parent, :executing))
+  }
+
+  List.filled_by(
+    reached.size,
+    at => reached[at] and allows_every_member(tree, modes, group, at, :reading),
+  )
+}
+
+fn allows_every_member(tree: Tree, modes: [Mode], group: Int, at: Size, right: Right) -> Bool {
+  mode = modes[tree.entries[at].inode]
+  mode.group.has(right) and (tree.inode_at(at).group == group or mode.others.has(right))
+}

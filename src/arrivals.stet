@@ -74,6 +74,7 @@ pub spec fn Arrivals.covers(self, tree: Tree, after: [Mode], groups: [Int], at: 
 pub fn at_each_entry(tree: Tree, after: [Mode], group: Int) -> List<Arrivals> {
   require after.size == tree.inodes.size
   claim result.size == tree.entries.size
+  claim every here in result { here.group == group }
   claim every at in 0..result.size {
     every groups: List<Int> { result[at].covers(tree, after, groups, at) }
   }
@@ -81,6 +82,7 @@ pub fn at_each_entry(tree: Tree, after: [Mode], group: Int) -> List<Arrivals> {
   var found: List<Arrivals> = [Arrivals { group }]
   for at in 1..tree.entries.size {
     invariant found.size == at
+    invariant every here in found { here.group == group }
     invariant every done in 0..at {
       every groups: List<Int> { found[done].covers(tree, after, groups, done) }
     }
