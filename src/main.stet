@@ -2,6 +2,8 @@
 import cli
 import io
 import ./accounts
+import ./papers
+import ./proposals { Job, Proposal }
 import ./report
 import ./scan
 
@@ -12,22 +14,52 @@ data Options {
 }
 
 type Command =
-  | show(tree: cli.File)  // print what the group can read now
+  | show(tree: cli.File)                                 // print what the group can read now
+  | plan(tree: cli.File, list: cli.FileOrDash, Sharing)  // print the changes, and make none
+
+data Sharing {
+  allow_others: Bool,  // share a paper even if people outside the group could then read it
+}
 
 Options is cli.Cli { group as "-g --group GROUP", command as "COMMAND" }
 
+const all_met: u8 = 0
+const some_refused: u8 = 1
 const could_not_start: u8 = 2
 
 fn show(top_path: Path, group: Int) -> u8 {
   tree = scan.read_tree(io.Folder.open_to_read(top_path))
   io.write_stdout(report.current_access(tree, group))
-  0
+  all_met
+}
+
+fn plan(top_path: Path, job: Job) -> u8 {
+  claim never uses files except [files.read]
+
+  proposal = proposals.make(io.Folder.open_to_read(top_path), job)
+  steps = proposal.approved.steps
+  for step in steps.tightenings + steps.openings {
+    io.write_stdout(report.step(proposal.tree, step))
+  }
+
+  conclude(proposal)
+}
+
+fn conclude(proposal: Proposal) -> u8 {
+  io.write_stdout(report.findings(proposal))
+  if proposal.meets_every_request() { all_met } else { some_refused }
+}
+
+fn read_job(list_path: Path?, group: Int, sharing: Sharing) -> Job {
+  paths = papers.parse(io.reader_or_stdin(list_path).read_all())
+  Job { group, paths, allows_others: sharing.allow_others, operator: accounts.operator() }
 }
 
 fn run(options: Options) -> u8 {
   group = accounts.group_id(options.group)
   match options.command {
     :show(tree) => show(tree.path(), group)
+    :plan(tree, list, sharing) => plan(tree.path(), read_job(list.path(), group, sharing))
   }
 }
 

@@ -1,7 +1,7 @@
 // These tests run the real main on a simulated machine.
 import exec { Script }
 import file_details
-import server/scenarios { CommandResult, main_host, run_command }
+import server/scenarios { CommandResult, main_host, run_command, write_file }
 import ./machines
 import ./sketches { sketch }
 
@@ -55,5 +55,69 @@ test "a group can be given by its name" with scenarios {
     expect run_command("show -g staff tree") == CommandResult { stdout: "listable .\n" }
     expect run_command("show -g stuff tree")
       == CommandResult { exit_code: 2, stderr: "open-only: there's no group named stuff\n" }
+  })
+}
+
+const council_tree = """
+  ./ 0700 staff
+  cases/ 0755 staff
+  cases/meier.txt 0644 staff
+  minutes/ 0705 staff
+  minutes/draft.txt 0644 staff
+  minutes/march.txt 0600 staff
+  """
+
+const council_report = """
+  tighten  0755 -> 0700 cases
+  tighten  0705 -> 0701 minutes
+  tighten  0644 -> 0600 minutes/draft.txt
+  open     0600 -> 0640 minutes/march.txt
+  open     0701 -> 0711 minutes
+  open     0700 -> 0710 .
+  shared   minutes/march.txt
+
+  """
+
+test "plan prints the steps in order, and changes nothing" with scenarios {
+  with_tree(council_tree, () => {
+    write_file("list", "minutes/march.txt\n")
+    expect run_command("plan -g 100 tree list") == CommandResult { stdout: council_report }
+    expect run_command("plan -g 100 tree -", input: "./minutes/march.txt")
+      == CommandResult { stdout: council_report }
+  })
+}
+
+test "plan explains each refusal, and names each file with outside links" with scenarios {
+  tree = """
+    ./ 0770 council
+    fine 0640 staff
+    linked 0600 staff links=2
+    risky/ 0700 staff
+    risky/loose 0640 staff links=2
+    risky/paper 0640 staff
+    theirs 0660 council
+    """
+  expected = """
+    open     0770 -> 0771 .
+    linked   linked: it has hard links outside the tree, and is left unchanged
+    linked   risky/loose: it has hard links outside the tree, and is left unchanged
+    shared   fine
+    refused  linked: it needs another mode, but it has hard links outside the tree
+    refused  risky/paper: opening the way would expose risky/loose, which can't be tightened since it has hard links outside the tree
+    refused  theirs: it belongs to group 50, so others could read it too (use chgrp, or --allow-others)
+    refused  typo: there's no such file
+
+    """
+  with_tree(tree, () => {
+    expect run_command("plan -g 100 tree -", input: "fine\nlinked\nrisky/paper\ntheirs\ntypo")
+      == CommandResult { exit_code: 1, stdout: expected }
+    expect run_command("plan -g 100 --allow-others tree -", input: "theirs").exit_code == 0
+  })
+}
+
+test "a list that can't be read isn't taken for an empty one" with scenarios {
+  with_tree(council_tree, () => {
+    expect run_command("plan -g 100 tree list")
+      == CommandResult { exit_code: 2, stderr: "open-only: \"list\": no such file or folder\n" }
   })
 }

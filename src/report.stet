@@ -1,6 +1,9 @@
 // The lines that the program prints. Each begins with a word that says what kind of line it is.
 import system
 import ./access
+import ./planner { Obstacle }
+import ./proposals { Proposal }
+import ./steps { Step }
 import ./trees { Inode, Tree }
 
 // Says what someone in just this group can read now.
@@ -20,6 +23,54 @@ pub fn current_access(tree: Tree, group: Int) -> Text {
   }
 
   text
+}
+
+pub fn step(tree: Tree, change: Step) -> Text {
+  word = if change.to.is_within(change.from) { "tighten" } else { "open" }
+  path = escaped(tree.path_of_inode(change.inode))
+  line(word, "{change.from.octal()} -> {change.to.octal()} {path}")
+}
+
+// Names the files that have links outside the tree, and says what came of each line of the list.
+pub fn findings(proposal: Proposal) -> Text {
+  tree = proposal.tree
+  var text = ""
+  for at, entry in tree.entries {
+    if proposal.restraints[entry.inode] == :outside_links {
+      text.add(
+        line(
+          "linked",
+          "{name(tree, at)}: it has hard links outside the tree, and is left unchanged",
+        )
+      )
+    }
+  }
+
+  for outcome in proposal.outcomes {
+    paper = name(tree, outcome.paper)
+    text.add(match outcome.obstacle {
+      none => line("shared", paper)
+      some(obstacle) => line("refused", "{paper}: {explain(tree, obstacle)}")
+    })
+  }
+
+  for bad in proposal.bad_lines {
+    text.add(line("refused", "{escaped(bad.path)}: {bad.mistake.message}"))
+  }
+
+  text
+}
+
+fn explain(tree: Tree, obstacle: Obstacle) -> Text {
+  culprit = name(tree, obstacle.at)
+  inode = tree.inode_at(obstacle.at)
+  subject = if inode.kind is :folder { "the folder {culprit}" } else { "it" }
+  match obstacle.cause {
+    :other_group => "it belongs to group {inode.group}, so others could read it too (use chgrp, or --allow-others)"
+    :cannot_share(restraint) => "{subject} needs another mode, but {restraint.message}"
+    :cannot_close(restraint) =>
+      "opening the way would expose {culprit}, which can't be tightened since {restraint.message}"
+  }
 }
 
 fn line(word: Str, rest: Str) -> Text { "{word.pad_end(8)} {rest}\n" }

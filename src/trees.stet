@@ -23,14 +23,22 @@ pub data Entry { name: Text, parent: Size, inode: Size }
 // The position of the top folder, among both the entries and the inodes. It's its own parent.
 pub const top = 0
 
-pub type Tree { pub readonly entries: List<Entry>, pub readonly inodes: List<Inode> }
+pub type Tree {
+  pub readonly entries: List<Entry>,
+  pub readonly inodes: List<Inode>,
+  first_names: List<Size>,  // for each inode, the first entry that names it
+}
   claim @entries.size > 0
   claim every entry in @entries { entry.inode < @inodes.size }
   // A folder comes before what's in it, so one pass can carry a fact down or up the tree.
   claim every at in 1..@entries.size { @entries[at].parent < at }
 
 pub fn Tree.new(take folder: Inode) -> Tree {
-  Tree { entries: [Entry { name: ".", parent: top, inode: top }], inodes: [folder] }
+  Tree {
+    entries: [Entry { name: ".", parent: top, inode: top }],
+    inodes: [folder],
+    first_names: [top],
+  }
 }
 
 // Adds an inode with its first name, and returns the position of that name.
@@ -38,6 +46,7 @@ pub fn Tree.add(edit self, parent: Size, name: Str, take inode: Inode) -> Size {
   require parent < @entries.size
 
   @inodes.push(inode)
+  @first_names.push(@entries.size)
   @add_link(parent, name, @inodes.size - 1)
 }
 
@@ -78,3 +87,6 @@ pub fn Tree.path(self, at: Size) -> Text {
   names.reverse()
   names.join("/")
 }
+
+// Returns one of the inode's paths.
+pub fn Tree.path_of_inode(self, inode: Size) -> Text { @path(@first_names[inode]) }

@@ -1,0 +1,42 @@
+// Turns what the operator asked for into approved steps, for the tree as it is now.
+import error
+import io
+import ./papers { BadLine }
+import ./planner { Outcome, Request }
+import ./restraints { Account, Restraint }
+import ./safety { Approved }
+import ./scan
+import ./trees { Tree }
+
+pub data Job { group: Int, paths: List<Text>, allows_others: Bool, operator: Account }
+
+pub data Proposal {
+  tree: Tree,
+  restraints: List<Restraint?>,  // one for each inode
+  bad_lines: List<BadLine>,
+  outcomes: List<Outcome>,
+  approved: Approved,
+}
+
+pub fn make(top_folder: io.Folder, job: Job) -> Proposal {
+  tree = scan.read_tree(top_folder)
+  listed = papers.find(tree, job.paths)
+  request = Request { group: job.group, papers: listed.entries, allows_others: job.allows_others }
+  restrained = restraints.find(tree, job.operator)
+  plan = planner.plan(tree, request, restrained) catch e {
+    fail error.other("the top folder would have to change, but {e.restraint.message}")
+  }
+
+  approved = safety.approve(tree, request, plan) else panic("the plan breaks a rule")
+  Proposal {
+    tree,
+    restraints: restrained,
+    bad_lines: listed.bad_lines,
+    outcomes: plan.outcomes,
+    approved,
+  }
+}
+
+pub fn Proposal.meets_every_request(self) -> Bool {
+  @bad_lines.is_empty() and @outcomes.all(outcome => outcome.obstacle is none)
+}
