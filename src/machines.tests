@@ -1,6 +1,7 @@
 // Puts sketches on a test's disk, in the folder "tree".
 import file_details
 import io
+import ./modes { Mode }
 import ./trees { Tree, top }
 
 pub fn disk_path(tree: Tree, at: Size) -> Path {
@@ -39,4 +40,15 @@ pub fn create(tree: Tree) {
   }
 
   io.sync_tree(".")
+}
+
+// Returns the mode that each of the sketch's inodes has on the disk now.
+pub fn modes_on_disk(tree: Tree) -> List<Mode> {
+  var found = tree.modes()
+  for at, entry in tree.entries {
+    metadata = file_details.metadata(disk_path(tree, at), follow: false) else panic("it's gone")
+    if metadata.kind is not :link { found[entry.inode] = Mode.of(metadata.mode) }
+  }
+
+  found
 }

@@ -1,7 +1,9 @@
 // The command line, and the order in which each command does its work.
 import cli
+import error
 import io
 import ./accounts
+import ./changes
 import ./papers
 import ./proposals { Job, Proposal }
 import ./report
@@ -14,8 +16,9 @@ data Options {
 }
 
 type Command =
-  | show(tree: cli.File)                                 // print what the group can read now
-  | plan(tree: cli.File, list: cli.FileOrDash, Sharing)  // print the changes, and make none
+  | show(tree: cli.File)                                  // print what the group can read now
+  | plan(tree: cli.File, list: cli.FileOrDash, Sharing)   // print the changes, and make none
+  | apply(tree: cli.File, list: cli.FileOrDash, Sharing)  // make the changes
 
 data Sharing {
   allow_others: Bool,  // share a paper even if people outside the group could then read it
@@ -26,6 +29,7 @@ Options is cli.Cli { group as "-g --group GROUP", command as "COMMAND" }
 const all_met: u8 = 0
 const some_refused: u8 = 1
 const could_not_start: u8 = 2
+const stopped_partway: u8 = 3
 
 fn show(top_path: Path, group: Int) -> u8 {
   tree = scan.read_tree(io.Folder.open_to_read(top_path))
@@ -45,6 +49,20 @@ fn plan(top_path: Path, job: Job) -> u8 {
   conclude(proposal)
 }
 
+fn apply(top_path: Path, job: Job) -> u8 {
+  top_folder = io.Folder.open_to_edit(top_path)
+
+  // One run's opening is only safe if no other run is opening what this one has tightened.
+  _lock = top_folder.lock(wait: 0s) catch io.Error { reason: :busy, .. } {
+    fail error.other("the tree is locked by another run")
+  }
+
+  proposal = proposals.make(top_folder, job)
+  conclude(changes.carry_out(top_folder, job, proposal)) catch e {
+    io.report(stopped_partway, "open-only: stopped partway, and can be run again: {e}")
+  }
+}
+
 fn conclude(proposal: Proposal) -> u8 {
   io.write_stdout(report.findings(proposal))
   if proposal.meets_every_request() { all_met } else { some_refused }
@@ -60,6 +78,7 @@ fn run(options: Options) -> u8 {
   match options.command {
     :show(tree) => show(tree.path(), group)
     :plan(tree, list, sharing) => plan(tree.path(), read_job(list.path(), group, sharing))
+    :apply(tree, list, sharing) => apply(tree.path(), read_job(list.path(), group, sharing))
   }
 }
 

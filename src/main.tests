@@ -1,7 +1,7 @@
 // These tests run the real main on a simulated machine.
 import exec { Script }
 import file_details
-import server/scenarios { CommandResult, main_host, run_command, write_file }
+import server/scenarios { CommandResult, main_host, power_loss, run_command, write_file }
 import ./machines
 import ./sketches { sketch }
 
@@ -10,6 +10,14 @@ fn with_tree(text: Str, scene: fn()) {
     main_host().run_function(() => machines.create(sketch(text)))
     scene()
   })
+}
+
+// Returns the modes of the sketch's inodes, such as "0710 0640".
+fn modes_now(text: Str) -> Text {
+  main_host()
+    .run_function(() => machines.modes_on_disk(sketch(text)))
+    .map(mode => mode.octal())
+    .join(" ")
 }
 
 test "show prints what the group can read, by each name, and follows no symlink" with scenarios {
@@ -84,6 +92,7 @@ test "plan prints the steps in order, and changes nothing" with scenarios {
     expect run_command("plan -g 100 tree list") == CommandResult { stdout: council_report }
     expect run_command("plan -g 100 tree -", input: "./minutes/march.txt")
       == CommandResult { stdout: council_report }
+    expect modes_now(council_tree) == "0700 0755 0644 0705 0644 0600"
   })
 }
 
@@ -119,5 +128,39 @@ test "a list that can't be read isn't taken for an empty one" with scenarios {
   with_tree(council_tree, () => {
     expect run_command("plan -g 100 tree list")
       == CommandResult { exit_code: 2, stderr: "open-only: \"list\": no such file or folder\n" }
+  })
+}
+
+test "apply takes the plan's steps, and has none to take the next time" with scenarios {
+  with_tree(council_tree, () => {
+    write_file("list", "minutes/march.txt\n")
+    expect run_command("apply -g 100 tree list") == CommandResult { stdout: council_report }
+    power_loss()
+    expect modes_now(council_tree) == "0710 0700 0644 0711 0600 0640"
+    expect run_command("show -g 100 tree").stdout == "readable minutes/march.txt\n"
+    expect run_command("apply -g 100 tree list").stdout == "shared   minutes/march.txt\n"
+  })
+}
+
+test "apply meets the requests that it can, and leaves a file with outside links alone"
+    with scenarios {
+  tree = "./ 0700 staff\na 0600 staff\nb 0600 staff links=2\npipe 0666 staff special"
+  with_tree(tree, () => {
+    expect run_command("apply -g 100 tree -", input: "a\nb").exit_code == 1
+    expect modes_now(tree) == "0710 0640 0600 0600"
+  })
+}
+
+test "a run stops if the disk ignores a new mode" with scenarios {
+  scenarios.run(main, autostart: false, () => {
+    main_host().edit_disk(disk => { disk.fixed_mode = 0o755 })
+    main_host().run_function(() => {
+      io.make_folders("tree")
+      io.save("tree/a", "text")
+    })
+
+    message = "stopped partway, and can be run again: the disk didn't keep the new mode of a"
+    expect run_command("apply -g 0 tree -", input: "a")
+      == CommandResult { exit_code: 3, stderr: "open-only: {message}\n" }
   })
 }

@@ -75,7 +75,7 @@ fn identity_of(metadata: Metadata) -> Identity {
   Identity { device: metadata.device, number: metadata.inode }
 }
 
-fn inode_of(metadata: Metadata) -> Inode {
+pub fn inode_of(metadata: Metadata) -> Inode {
   Inode {
     identity: identity_of(metadata),
     kind: kind_of(metadata.kind),

@@ -26,6 +26,32 @@ chmod 600 tree/own
 expect_exit 0 "$PROGRAM" show -g "$group" tree
 echo 'readable loose' | diff - out
 
+mkdir -m 755 tree/cases
+mkfifo -m 666 tree/pipe
+touch outside tree/cases/meier
+chmod 644 outside
+ln outside tree/cases/linked
+ln -s ../outside tree/symlink
+cat > expected <<'END'
+tighten  0755 -> 0700 cases
+tighten  0644 -> 0600 loose
+tighten  0666 -> 0600 pipe
+open     0600 -> 0640 own
+linked   cases/linked: it has hard links outside the tree, and is left unchanged
+shared   own
+END
+echo own > list
+for command in plan apply; do
+  expect_exit 0 "$PROGRAM" $command -g "$group" tree list
+  diff expected out
+done
+
+modes=$(stat -c %a tree tree/cases tree/loose tree/pipe tree/own outside | tr '\n' ' ')
+[ "$modes" = "710 700 600 600 640 644 " ] || { echo "wrong modes: $modes"; exit 1; }
+
+expect_exit 2 flock tree "$PROGRAM" apply -g "$group" tree list
+expect_text err 'locked by another run'
+
 expect_exit 2 "$PROGRAM" show -g "$group" missing
 expect_text err 'no such file or folder'
 

@@ -1,0 +1,93 @@
+// Takes approved steps on the disk. Nothing else in the program changes a file.
+import error
+import file_details { Opened }
+import io
+import unix { Metadata }
+import ./modes { Mode }
+import ./proposals { Job, Proposal }
+import ./report
+import ./scan
+import ./steps { Step }
+import ./trees { Inode, Tree }
+
+// Takes the proposal's steps, and prints each once it's taken. It stops at the first that fails.
+// Returns the proposal that it finished with.
+pub fn carry_out(top_folder: io.Folder, job: Job, take first: Proposal) -> Proposal {
+  var proposal = first
+  if not proposal.approved.steps.tightenings.is_empty() {
+    take_steps(top_folder, proposal.tree, proposal.approved.steps.tightenings)
+
+    // Tightening may take a while, so what's opened is decided from a fresh look.
+    proposal = proposals.make(top_folder, job)
+    if not proposal.approved.steps.tightenings.is_empty() {
+      fail error.other("the tree changed while it was being tightened")
+    }
+  }
+
+  // After a power cut, the disk mustn't hold an opening without the tightenings. Those may be from
+  // an earlier run that was killed, so this is needed even if there were none in this one.
+  top_folder.sync_tree()
+  if not proposal.approved.steps.openings.is_empty() {
+    take_steps(top_folder, proposal.tree, proposal.approved.steps.openings)
+    top_folder.sync_tree()
+  }
+
+  proposal
+}
+
+fn take_steps(top_folder: io.Folder, tree: Tree, steps: [Step]) {
+  for step in steps {
+    take_step(top_folder, tree, step)
+    io.write_stdout(report.step(tree, step))
+  }
+}
+
+fn take_step(top_folder: io.Folder, tree: Tree, step: Step) {
+  path = tree.path_of_inode(step.inode)
+  expected = Inode { ..tree.inodes[step.inode], mode: step.from }
+  outcome = if step.inode == trees.top {
+    change_open(top_folder, expected, step.to)
+  } else if expected.kind is :special or not expected.is_examined {
+    top_folder.with_parent(path, (parent, name) => change_named(parent, name, expected, step.to))
+  } else if expected.kind is :folder {
+    change_open(top_folder.subfolder(path), expected, step.to)
+  } else {
+    change_open(top_folder.open(path), expected, step.to)
+  }
+
+  match outcome {
+    :done => {}
+    :stale => fail error.other("{path} has changed since it was examined")
+    :ignored => fail error.other("the disk didn't keep the new mode of {path}")
+  }
+}
+
+// Some disks accept a new mode and ignore it.
+type Outcome = done | stale | ignored
+
+// The check and the change are made on one open file, so swapping its name can't redirect them.
+fn change_open(file: any Opened, expected: Inode, mode: Mode) -> Outcome {
+  if not is_as_expected(file_details.metadata_of(file), expected) { return :stale }
+  file_details.set_metadata(file, mode: mode.bits())
+  if file_details.metadata_of(file).mode == mode.bits() { :done } else { :ignored }
+}
+
+// For what can't be opened, such as a socket. Those are only ever tightened.
+fn change_named(parent: io.Folder, name: Str, expected: Inode, mode: Mode) -> Outcome {
+  before = file_details.metadata_in(parent, name) else return :stale
+  if not is_as_expected(before, expected) { return :stale }
+  file_details.set_metadata(parent, name, mode: mode.bits())
+  after = file_details.metadata_in(parent, name) else return :stale
+  if not after.is_same_file(before) { return :stale }
+  if after.mode == mode.bits() { :done } else { :ignored }
+}
+
+fn is_as_expected(metadata: Metadata, expected: Inode) -> Bool {
+  found = scan.inode_of(metadata)
+  found.identity == expected.identity
+    and found.kind == expected.kind
+    and found.mode == expected.mode
+    and found.owner == expected.owner
+    and found.group == expected.group
+    and (found.kind is :folder or found.links == expected.links)
+}
