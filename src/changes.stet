@@ -47,7 +47,7 @@ fn take_step(top_folder: io.Folder, tree: Tree, step: Step) {
   expected = Inode { ..tree.inodes[step.inode], mode: step.from }
   outcome = if step.inode == trees.top {
     change_open(top_folder, expected, step.to)
-  } else if expected.kind is :special or not expected.is_examined {
+  } else if not expected.is_examined {
     top_folder.with_parent(path, (parent, name) => change_named(parent, name, expected, step.to))
   } else if expected.kind is :folder {
     change_open(top_folder.subfolder(path), expected, step.to)

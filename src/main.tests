@@ -41,7 +41,7 @@ test "show prints what the group can read, by each name, and follows no symlink"
 test "show says which folders it couldn't look into" with scenarios {
   with_tree("./ 0710 staff\ndark/ 0700 staff\ndark/file 0644 staff", () => {
     // We may not list the first, and may not look at what we've listed in the second.
-    mode = each(0o300, 0o600)
+    mode = each(0o310, 0o610)
     main_host().run_function(() => file_details.chmod("tree/dark", mode))
     expect run_command("show -g 100 tree").stdout == "unsure   dark: it couldn't be examined\n"
   })

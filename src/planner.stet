@@ -12,7 +12,9 @@ pub data Request {
 }
 
 pub type Cause =
-  | other_group              // Only the bits for everyone could open the paper.
+  | other_group  // Only the bits for everyone could open the paper.
+  | has_acl  // It's the paper or on the way to it, and its mode doesn't say who may use it.
+  | unexamined  // The paper may have an ACL.
   | cannot_share(Restraint)  // It's the paper or on the way to it, and needs another mode.
   | cannot_close(Restraint)  // It would be exposed by opening the folder that it's in.
 
@@ -87,8 +89,17 @@ fn shared_mode(inode: Inode, mode: Mode, here: Arrivals, rights: Rights) -> Mode
 fn closed_mode(inode: Inode, mode: Mode, here: Arrivals) -> Mode {
   if inode.kind is :symlink { return mode }  // Linux ignores its mode.
 
-  is_exposed = inode.group == here.group or here.exposes_group_bits(inode)
+  is_exposed =
+    inode.group == here.group or here.exposes_group_bits(inode) or exposes_acl(inode, here)
   Mode { ..mode, group: if is_exposed { no_rights } else { mode.group }, others: no_rights }
+}
+
+// Whether an ACL could give rights to the group or to a newcomer. Clearing the group's bits ends
+// those.
+fn exposes_acl(inode: Inode, here: Arrivals) -> Bool {
+  if not inode.is_examined { return true }
+  acl = inode.acl else return false
+  here.newcomers != :nobody or acl.named_groups.has(here.group)
 }
 
 // What could be done with an entry, supposing that the folders above it can be opened.
@@ -125,11 +136,14 @@ fn Planner.verdicts(self) -> List<Verdict> {
 }
 
 fn Planner.paper_verdict(self, at: Size) -> Verdict {
+  if not @tree.inode_at(at).is_examined { return :refuse(Obstacle { at, cause: :unexamined }) }
+  if @tree.inode_at(at).acl is not none { return :refuse(Obstacle { at, cause: :has_acl }) }
   if not @stays_in_group(at, to_read) { return :refuse(Obstacle { at, cause: :other_group }) }
   @sharing_verdict(at, to_read)
 }
 
 fn Planner.folder_verdict(self, at: Size, contents: Contents) -> Verdict {
+  if @tree.inode_at(at).acl is not none { return :refuse(Obstacle { at, cause: :has_acl }) }
   if contents.obstacle is some(obstacle) { return :refuse(obstacle) }
   may_list = not contents.has_hidden and @stays_in_group(at, to_list)
   if may_list and @sharing_restraint(at, to_list) is none { return :share(to_list) }

@@ -149,3 +149,20 @@ test "there's no plan if the top folder is open and can't be changed" {
     restraint: :not_ours,
   }
 }
+
+test "nothing with an ACL is shared, since its group's bits stand for everyone that it names" {
+  expect changes("./ 0700 staff\na 0600 staff acl=finance", "a") == "a refused at a: has_acl"
+  expect changes("./ 0700 staff\na 0600 staff unexamined", "a") == "a refused at a: unexamined"
+  expect changes("./ 0770 council acl=finance\na 0640 staff", "a") == "a refused at .: has_acl"
+}
+
+test "a neighbor's ACL is shut off only if it could let in the group or a newcomer" {
+  neighbors = """
+    a 0640 staff
+    b 0660 council acl=finance
+    c 0660 council acl=staff
+    d 0660 council unexamined
+    """
+  expect changes("./ 0771 council\n{neighbors}", "a") == "c 0600, d 0600"
+  expect changes("./ 0770 council\n{neighbors}", "a") == ". 0771, b 0600, c 0600, d 0600"
+}

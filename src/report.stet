@@ -1,6 +1,7 @@
 // The lines that the program prints. Each begins with a word that says what kind of line it is.
 import system
 import ./access
+import ./modes { no_rights }
 import ./planner { Obstacle }
 import ./proposals { Proposal }
 import ./steps { Step }
@@ -15,14 +16,25 @@ pub fn current_access(tree: Tree, group: Int) -> Text {
   for at in 0..tree.entries.size {
     inode = tree.inode_at(at)
     if not reached[at] or inode.kind is :symlink { continue }
-    if not inode.is_examined {
-      text.add(line("unsure", "{name(tree, at)}: it couldn't be examined"))
+    if doubt_about(inode) is some(doubt) {
+      text.add(line("unsure", "{name(tree, at)}: {doubt}"))
     } else if readable[at] {
       text.add(line(if inode.kind is :folder { "listable" } else { "readable" }, name(tree, at)))
     }
   }
 
   text
+}
+
+// Says why the mode may not tell what the group can read of this inode, or below it.
+fn doubt_about(inode: Inode) -> Str? {
+  has_group_bits = inode.mode.group != no_rights
+  if inode.acl is not none and has_group_bits { return "it has an ACL" }
+  if not inode.is_examined and (has_group_bits or inode.mode.others != no_rights) {
+    return "it couldn't be examined"
+  }
+
+  none
 }
 
 pub fn step(tree: Tree, change: Step) -> Text {
@@ -67,6 +79,8 @@ fn explain(tree: Tree, obstacle: Obstacle) -> Text {
   subject = if inode.kind is :folder { "the folder {culprit}" } else { "it" }
   match obstacle.cause {
     :other_group => "it belongs to group {inode.group}, so others could read it too (use chgrp, or --allow-others)"
+    :has_acl => "{subject} has an ACL, so modes alone don't say who may use it"
+    :unexamined => "it couldn't be examined"
     :cannot_share(restraint) => "{subject} needs another mode, but {restraint.message}"
     :cannot_close(restraint) =>
       "opening the way would expose {culprit}, which can't be tightened since {restraint.message}"

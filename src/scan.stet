@@ -3,11 +3,12 @@ import file_details
 import io
 import system
 import unix { Metadata }
+import ./acls
 import ./modes { Mode }
 import ./trees { Identity, Inode, Kind, Tree, top }
 
 pub fn read_tree(top_folder: io.Folder) -> Tree {
-  var scan = Scan { tree: Tree.new(inode_of(file_details.metadata_of(top_folder))) }
+  var scan = Scan { tree: Tree.new(examine_folder(top_folder)) }
   scan.add_contents(top_folder, top, list(top_folder))
   scan.tree
 }
@@ -42,11 +43,11 @@ fn Scan.add_contents(edit self, folder: io.Folder, at: Size, listing: [Listed]) 
 
 fn Scan.add_folder(edit self, parent: io.Folder, parent_at: Size, name: Str, metadata: Metadata) {
   (folder, listing) = open_and_list(parent, name) catch io.Error { reason: :denied, .. } {
-    _ = @tree.add(parent_at, name, Inode { ..inode_of(metadata), is_examined: false })
+    _ = @tree.add(parent_at, name, inode_of(metadata))
     return
   }
 
-  at = @tree.add(parent_at, name, inode_of(file_details.metadata_of(folder)))
+  at = @tree.add(parent_at, name, examine_folder(folder))
   @add_contents(folder, at, listing)
 }
 
@@ -65,16 +66,33 @@ fn Scan.add_file(edit self, parent: io.Folder, parent_at: Size, name: Str, metad
     return
   }
 
-  at = @tree.add(parent_at, name, inode_of(metadata))
+  at = @tree.add(parent_at, name, examine_file(parent, name, metadata))
   if metadata.links > 1 {
     @linked[identity] = Sighting { inode: @tree.entries[at].inode, changed: metadata.changed }
   }
+}
+
+fn examine_folder(folder: io.Folder) -> Inode {
+  acl = acls.of(folder.handle, folder.name)
+  Inode { ..inode_of(file_details.metadata_of(folder)), acl, is_examined: true }
+}
+
+// Only a regular file is opened, since opening a pipe or a device can have effects.
+fn examine_file(parent: io.Folder, name: Str, metadata: Metadata) -> Inode {
+  if metadata.kind is not :file { return inode_of(metadata) }
+  file = parent.open(name) catch io.Error { reason: :denied | :missing, .. } {
+    return inode_of(metadata)
+  }
+
+  if not file_details.metadata_of(file).is_same_file(metadata) { fail file.error(:changed) }
+  Inode { ..inode_of(metadata), acl: acls.of(file.handle, file.name), is_examined: true }
 }
 
 fn identity_of(metadata: Metadata) -> Identity {
   Identity { device: metadata.device, number: metadata.inode }
 }
 
+// Returns what can be known without opening it.
 pub fn inode_of(metadata: Metadata) -> Inode {
   Inode {
     identity: identity_of(metadata),
@@ -83,6 +101,7 @@ pub fn inode_of(metadata: Metadata) -> Inode {
     owner: metadata.user,
     group: metadata.group,
     links: metadata.links,
+    is_examined: false,
   }
 }
 

@@ -1,5 +1,6 @@
 // A picture of a tree at one moment. Names and inodes are kept apart, since hard links give one
 // inode several names, and the mode belongs to the inode.
+import ./acls { Acl }
 import ./modes { Mode }
 
 // A `special` file is a pipe, a socket or a device.
@@ -13,9 +14,12 @@ pub data Inode {
   mode: Mode,
   owner: Int,
   group: Int,
-  links: Int = 1,            // how many names it has, inside the tree or not
-  is_examined: Bool = true,  // false if we weren't allowed to open it
+  links: Int = 1,  // how many names it has, inside the tree or not
+  acl: Acl? = none,
+  is_examined: Bool = true,  // false if it wasn't opened, so that its ACL and contents are unknown
 }
+
+pub fn Inode.may_have_acl(self) -> Bool { @acl is not none or not @is_examined }
 
 // One name. `parent` is a position in the tree's entries, and `inode` one in its inodes.
 pub data Entry { name: Text, parent: Size, inode: Size }
