@@ -164,3 +164,27 @@ test "a run stops if the disk ignores a new mode" with scenarios {
       == CommandResult { exit_code: 3, stderr: "open-only: {message}\n" }
   })
 }
+
+test "a mount inside the tree is neither entered nor changed" with scenarios {
+  tree = """
+    ./ 0700 staff
+    a 0600 staff
+    d/ 0700 staff
+    d/b 0600 staff
+    d/usb/ 0755 staff
+    d/usb/c 0600 staff
+    """
+  expected = """
+    open     0600 -> 0640 a
+    open     0700 -> 0710 .
+    shared   a
+    refused  d/b: opening the way would expose d/usb, which can't be tightened since it's a mount point
+    refused  d/usb/c: the path goes through a mount point
+
+    """
+  with_tree(tree, () => {
+    main_host().edit_disk(disk => disk.mount("tree/d/usb"))
+    expect run_command("apply -g 100 tree -", input: "a\nd/b\nd/usb/c")
+      == CommandResult { exit_code: 1, stdout: expected }
+  })
+}

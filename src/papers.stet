@@ -8,6 +8,7 @@ pub table Mistake | message: Str {
   missing         | "there's no such file"
   through_symlink | "the path has a symbolic link in it"
   not_a_file      | "it isn't a regular file"
+  other_mount     | "the path goes through a mount point"
   unexamined      | "a folder on the way couldn't be examined"
 }
 
@@ -57,6 +58,7 @@ fn find_one(tree: Tree, children: Map<(Size, Text), Size>, path: Str) -> Size {
   for name in path.split('/') {
     if tree.inode_at(at).kind is not :folder { fail Mistake.missing }
     if name is "" | "." { continue }
+    if tree.inode_at(at).is_mounted { fail Mistake.other_mount }
     if not tree.inode_at(at).is_examined { fail Mistake.unexamined }
     at = children.get((at, name)) else fail Mistake.missing
     if tree.inode_at(at).kind is :symlink { fail Mistake.through_symlink }

@@ -8,6 +8,7 @@ pub const root_user = 0
 
 pub table Restraint | message: Str {
   outside_links     | "it has hard links outside the tree"
+  mounted           | "it's a mount point"
   not_ours          | "it belongs to another user"
   setgid            | "a change by someone outside its group would clear its set-group-ID bit"
 }
@@ -32,6 +33,7 @@ pub spec fn has_outside_links(tree: Tree, inode: Int) -> Bool {
 
 fn restraint_on(inode: Inode, names_inside: Int, operator: Account) -> Restraint? {
   if inode.kind != :folder and inode.links > names_inside { return :outside_links }
+  if inode.is_mounted { return :mounted }
   if operator.user == root_user { return none }
   if inode.owner != operator.user { return :not_ours }
   if inode.mode.is_setgid() and not operator.groups.has(inode.group) { return :setgid }

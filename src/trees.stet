@@ -16,10 +16,9 @@ pub data Inode {
   group: Int,
   links: Int = 1,  // how many names it has, inside the tree or not
   acl: Acl? = none,
+  is_mounted: Bool = false,  // whether it's mounted here from somewhere else
   is_examined: Bool = true,  // false if it wasn't opened, so that its ACL and contents are unknown
 }
-
-pub fn Inode.may_have_acl(self) -> Bool { @acl is not none or not @is_examined }
 
 // One name. `parent` is a position in the tree's entries, and `inode` one in its inodes.
 pub data Entry { name: Text, parent: Size, inode: Size }
