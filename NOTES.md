@@ -14,5 +14,5 @@
 3. A file with hard links outside the tree is reported and left unchanged.
 4. After a run, the group can read each listed paper, or else the report says why not.
 5. After a run, the group can read nothing in the tree but listed papers.
-6. Nobody gains the right to write anything.
+6. Nobody gains the right to write anything, apart from a listed paper's own owner.
 7. Nothing changes but modes inside the tree, and a plan changes nothing.

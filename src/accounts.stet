@@ -1,9 +1,10 @@
-// Asks the system about groups. It runs the system's own tools and doesn't read /etc/group, since
-// a firm's accounts are often in a directory service.
+// Asks the system about groups and users. It runs the system's own tools and doesn't read
+// /etc/group, since a firm's accounts are often in a directory service.
 import error
 import exec
 import unix
-import ./restraints { Account }
+import ./restraints { Account, root_user }
+import ./trees { Tree }
 
 const lookup_timeout = 1m
 
@@ -20,6 +21,21 @@ pub fn group_id(name: Str) -> Int {
 pub fn operator() -> Account {
   :ok(groups) = Process.groups() else fail error.other("can't find out which groups we're in")
   Account { user: Process.user(), groups: groups + [Process.group()] }
+}
+
+// Returns the groups of each user who owns something in the tree, if the system knows that user.
+pub fn groups_of_owners(tree: Tree) -> Map<Int, List<Int>> {
+  var owners = Set<Int>(), found = Map<Int, List<Int>>()
+  for inode in tree.inodes {
+    if inode.owner == root_user or not owners.add(inode.owner) { continue }
+    answer = exec.run("/usr/bin/id -G {inode.owner}", timeout: lookup_timeout)
+    line = answer.output_if_ok() else continue
+    found[inode.owner] = line.words().map(word => {
+      parse_id(word) else fail error.other("id's answer is malformed")
+    })
+  }
+
+  found
 }
 
 fn parse_id(digits: [u8]) -> Int? {

@@ -38,7 +38,7 @@ fn show(top_path: Path, group: Int) -> u8 {
 }
 
 fn plan(top_path: Path, job: Job) -> u8 {
-  claim never uses files except [files.read]
+  claim never uses files except [files.read, accounts.groups_of_owners]
 
   proposal = proposals.make(io.Folder.open_to_read(top_path), job)
   steps = proposal.approved.steps

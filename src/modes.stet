@@ -57,6 +57,10 @@ pub fn Mode.of(bits: Bits) -> Mode {
 
 pub fn Mode.bits(self) -> Bits { @upper * 64 + @group.digit() * 8 + @others.digit() }
 
+pub fn Mode.rights_of(self, is_in_group: Bool) -> Rights {
+  if is_in_group { @group } else { @others }
+}
+
 pub fn Mode.is_setgid(self) -> Bool { (@upper & 0o20) != 0 }
 
 // Keeps only the rights that `other` gives too.

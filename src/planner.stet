@@ -2,13 +2,15 @@
 // everything else in those folders is closed. What's behind a closed folder is left as it is.
 import ./arrivals { Arrivals }
 import ./modes { Mode, Rights, no_rights }
-import ./restraints { Restraint }
+import ./restraints { Restraint, root_user }
 import ./trees { Inode, Tree, top }
 
 pub data Request {
   group: Int,
   papers: List<Size>,           // the listed entries
   allows_others: Bool = false,  // whether people outside the group may come to read the papers
+  // each owner's groups. One who's unknown counts as a member.
+  owners: Map<Int, List<Int>> = Map(),
 }
 
 pub type Cause =
@@ -17,6 +19,7 @@ pub type Cause =
   | unexamined  // The paper may have an ACL.
   | cannot_share(Restraint)  // It's the paper or on the way to it, and needs another mode.
   | cannot_close(Restraint)  // It would be exposed by opening the folder that it's in.
+  | owner_let_in  // Its owner would newly get to it, and an owner can change any mode.
 
 // The entry that keeps a paper from being shared. It may be the paper itself.
 pub data Obstacle { at: Size, cause: Cause }
@@ -123,6 +126,10 @@ fn Planner.verdicts(self) -> List<Verdict> {
     if at == top { break }
 
     edit siblings = contents[entry.parent]
+    if not is_paper[entry.inode] and @lets_owner_in(at) {
+      siblings.obstacle = Obstacle { at, cause: :owner_let_in }
+    }
+
     if verdicts[at] is :share(_) {
       siblings.has_shared = true
       continue
@@ -160,6 +167,27 @@ fn Planner.sharing_verdict(self, at: Size, rights: Rights) -> Verdict {
 fn Planner.neighbor_obstacle(self, at: Size, is_paper: Bool) -> Obstacle? {
   restraint = if is_paper { @sharing_restraint(at, to_read) } else { @closing_restraint(at) }
   Obstacle { at, cause: :cannot_close(try restraint) }
+}
+
+// Whether opening the folders above the entry would let its owner get to it for the first time.
+fn Planner.lets_owner_in(self, at: Size) -> Bool {
+  inode = @tree.inode_at(at)
+  if inode.owner == root_user or inode.kind is :symlink { return false }
+
+  groups = @request.owners.get(inode.owner) else [@request.group]
+  var here = at, was_kept_out = false
+  while here != top {
+    here = @tree.entries[here].parent
+    folder = @tree.inode_at(here)
+    if folder.owner == inode.owner { continue }
+
+    opened = shared_mode(folder, folder.mode, @arrivals[here], to_pass)
+    is_in_group = groups.has(folder.group)
+    if not opened.rights_of(is_in_group).can_execute { return false }
+    if not folder.mode.rights_of(is_in_group).can_execute { was_kept_out = true }
+  }
+
+  was_kept_out
 }
 
 // A restraint is only in the way if the inode needs another mode.

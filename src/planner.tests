@@ -130,9 +130,10 @@ test "an operator who isn't root plans around what they can't change" {
     theirs/c 0600 staff owner=7
     """)
   operator = Account { user: 7, groups: [council] }
-  expect summary(tree, request_for(tree, "a theirs/c"), operator)
+  owners: Map<Int, List<Int>> = Map.of_pairs([(7, [council]), (8, [council])])
+  expect summary(tree, Request { ..request_for(tree, "a theirs/c"), owners }, operator)
     == ". 0771, ours 0700, theirs/c 0640, a refused at a: cannot_share(not_ours)"
-  expect summary(tree, request_for(tree, "ours/b"), operator)
+  expect summary(tree, Request { ..request_for(tree, "ours/b"), owners }, operator)
     == "ours/b refused at theirs: cannot_close(not_ours)"
 }
 
@@ -165,4 +166,26 @@ test "a neighbor's ACL is shut off only if it could let in the group or a newcom
     """
   expect changes("./ 0771 council\n{neighbors}", "a") == "c 0600, d 0600"
   expect changes("./ 0770 council\n{neighbors}", "a") == ". 0771, b 0600, c 0600, d 0600"
+}
+
+test "a folder stays closed if it would let someone get to an unlisted file of their own" {
+  tree = sketch("./ 0770 council\na 0640 staff\nold 0000 council owner=7")
+  request = request_for(tree, "a")
+  refused = "a refused at old: owner_let_in"
+  expect summary(tree, Request { ..request, owners: Map.of_pairs([(7, [staff])]) }) == refused
+  expect summary(tree, request) == refused
+  expect summary(tree, Request { ..request, owners: Map.of_pairs([(7, [staff, council])]) })
+    == ". 0771"
+}
+
+test "an owner who is still kept out, or who only gets to a paper, is no obstacle" {
+  tree = sketch("./ 0700 staff\na 0640 staff owner=8\nold 0600 staff owner=7")
+  request = Request { ..request_for(tree, "a"), owners: Map.of_pairs([(7, [council])]) }
+  expect summary(tree, request) == ". 0710"
+}
+
+test "a folder on the way is an obstacle if its owner is new to it" {
+  inside = "d/ 0700 staff owner=7\nd/a 0640 staff\nd/b 0600 staff"
+  expect changes("./ 0700 staff\n{inside}", "d/a") == "d/a refused at d: owner_let_in"
+  expect changes("./ 0700 staff owner=7\n{inside}", "d/a") == ". 0750, d 0710"
 }

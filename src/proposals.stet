@@ -1,6 +1,7 @@
 // Turns what the operator asked for into approved steps, for the tree as it is now.
 import error
 import io
+import ./accounts
 import ./papers { BadLine }
 import ./planner { Outcome, Request }
 import ./restraints { Account, Restraint }
@@ -21,7 +22,13 @@ pub data Proposal {
 pub fn make(top_folder: io.Folder, job: Job) -> Proposal {
   tree = scan.read_tree(top_folder)
   listed = papers.find(tree, job.paths)
-  request = Request { group: job.group, papers: listed.entries, allows_others: job.allows_others }
+  request = Request {
+    group: job.group,
+    papers: listed.entries,
+    allows_others: job.allows_others,
+    owners: accounts.groups_of_owners(tree),
+  }
+
   restrained = restraints.find(tree, job.operator)
   plan = planner.plan(tree, request, restrained) catch e {
     fail error.other("the top folder would have to change, but {e.restraint.message}")

@@ -81,6 +81,8 @@ fn explain(tree: Tree, obstacle: Obstacle) -> Text {
     :other_group => "it belongs to group {inode.group}, so others could read it too (use chgrp, or --allow-others)"
     :has_acl => "{subject} has an ACL, so modes alone don't say who may use it"
     :unexamined => "it couldn't be examined"
+    :owner_let_in =>
+      "opening the way would let user {inode.owner} get to {culprit}, which they own (use chown)"
     :cannot_share(restraint) => "{subject} needs another mode, but {restraint.message}"
     :cannot_close(restraint) =>
       "opening the way would expose {culprit}, which can't be tightened since {restraint.message}"
