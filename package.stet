@@ -2,6 +2,8 @@ stet 55 sha384:26ddffcae810c9e652173bd82c143449b901fbec22662ef3d37be99e9c436ea6b
 
 // All that this program may access. If its code needs more, stet check says what to add.
 limits src/main.stet
-  may read args
+  // The folders above the tree are examined, and they may be anywhere.
+  may read anything
   may edit $1
   may run /usr/bin/getent -- group *, /usr/bin/id -G *
+  only src/approach may use system.any_path

@@ -3,6 +3,7 @@ import cli
 import error
 import io
 import ./accounts
+import ./approach
 import ./changes
 import ./papers
 import ./proposals { Job, Proposal }
@@ -33,6 +34,7 @@ const stopped_partway: u8 = 3
 
 fn show(top_path: Path, group: Int) -> u8 {
   tree = scan.read_tree(io.Folder.open_to_read(top_path))
+  io.write_stdout(report.closed_above(approach.closed_folder(top_path, group)))
   io.write_stdout(report.current_access(tree, group))
   all_met
 }
@@ -41,12 +43,13 @@ fn plan(top_path: Path, job: Job) -> u8 {
   claim never uses files except [files.read, accounts.groups_of_owners]
 
   proposal = proposals.make(io.Folder.open_to_read(top_path), job)
+  closed_above = approach.closed_folder(top_path, job.group)
   steps = proposal.approved.steps
   for step in steps.tightenings + steps.openings {
     io.write_stdout(report.step(proposal.tree, step))
   }
 
-  conclude(proposal)
+  conclude(proposal, closed_above)
 }
 
 fn apply(top_path: Path, job: Job) -> u8 {
@@ -58,14 +61,16 @@ fn apply(top_path: Path, job: Job) -> u8 {
   }
 
   proposal = proposals.make(top_folder, job)
-  conclude(changes.carry_out(top_folder, job, proposal)) catch e {
+  closed_above = approach.closed_folder(top_path, job.group)
+  conclude(changes.carry_out(top_folder, job, proposal), closed_above) catch e {
     io.report(stopped_partway, "open-only: stopped partway, and can be run again: {e}")
   }
 }
 
-fn conclude(proposal: Proposal) -> u8 {
-  io.write_stdout(report.findings(proposal))
-  if proposal.meets_every_request() { all_met } else { some_refused }
+fn conclude(proposal: Proposal, closed_above: Text?) -> u8 {
+  io.write_stdout(report.findings(proposal) + report.closed_above(closed_above))
+  is_blocked = closed_above is not none and not proposal.outcomes.is_empty()
+  if proposal.meets_every_request() and not is_blocked { all_met } else { some_refused }
 }
 
 fn read_job(list_path: Path?, group: Int, sharing: Sharing) -> Job {

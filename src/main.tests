@@ -203,3 +203,17 @@ test "the system is asked whether an owner could get in before" with scenarios {
       == CommandResult { exit_code: 1, stdout: "refused  a: {reason}\n" }
   })
 }
+
+test "a closed folder above the tree is reported, and the tree is made ready for it"
+    with scenarios {
+  tree = "./ 0750 staff\na 0640 staff\nb 0640 staff"
+  blocked = "blocked  /here: it keeps the group out, but is above the tree and is left unchanged\n"
+  with_tree(tree, () => {
+    main_host().run_function(() => file_details.chmod("/here", 0o750))
+    result = run_command("apply -g 100 tree -", input: "a")
+    expect result.exit_code == 1 and result.stdout.ends_with("shared   a\n{blocked}")
+    expect modes_now(tree) == "0710 0640 0600"
+    expect run_command("show -g 100 tree").stdout == "{blocked}readable a\n"
+    expect run_command("apply -g 100 tree -", input: "").exit_code == 0
+  })
+}

@@ -37,6 +37,14 @@ fn doubt_about(inode: Inode) -> Str? {
   none
 }
 
+pub fn closed_above(folder: Text?) -> Text {
+  path = folder else return ""
+  line(
+    "blocked",
+    "{escaped(path)}: it keeps the group out, but is above the tree and is left unchanged",
+  )
+}
+
 pub fn step(tree: Tree, change: Step) -> Text {
   word = if change.to.is_within(change.from) { "tighten" } else { "open" }
   path = escaped(tree.path_of_inode(change.inode))

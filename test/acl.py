@@ -6,6 +6,8 @@ import struct
 import subprocess
 import sys
 
+from folders import enter_open_folder
+
 GROUP = os.getegid()
 NO_ID = 0xFFFFFFFF
 
@@ -28,6 +30,7 @@ def expect(command, group, papers, exit_code, lines):
     assert (result.returncode, result.stdout.splitlines()) == (exit_code, lines), result
 
 
+enter_open_folder()
 os.mkdir("tree")
 os.chmod("tree", 0o711)
 try:

@@ -1,6 +1,12 @@
 #!/bin/sh
-# Tests the output and exit codes of the built program, $PROGRAM. It runs in an empty folder.
+# Tests the output and exit codes of the built program, $PROGRAM.
 set -eu
+
+# The folder that a script starts in is private, so the group couldn't get to a tree in it.
+work=$(mktemp -d /tmp/open-only.XXXXXX)
+trap 'rm -rf "$work"' EXIT
+chmod 711 "$work"
+cd "$work"
 
 # Runs a command, saves what it prints in the files out and err, and checks its exit code.
 expect_exit() {
