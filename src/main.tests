@@ -77,10 +77,10 @@ const council_tree = """
 
 const council_report = """
   tighten  0755 -> 0700 cases
-  tighten  0705 -> 0701 minutes
+  tighten  0705 -> 0700 minutes
   tighten  0644 -> 0600 minutes/draft.txt
   open     0600 -> 0640 minutes/march.txt
-  open     0701 -> 0711 minutes
+  open     0700 -> 0710 minutes
   open     0700 -> 0710 .
   shared   minutes/march.txt
 
@@ -136,7 +136,7 @@ test "apply takes the plan's steps, and has none to take the next time" with sce
     write_file("list", "minutes/march.txt\n")
     expect run_command("apply -g 100 tree list") == CommandResult { stdout: council_report }
     power_loss()
-    expect modes_now(council_tree) == "0710 0700 0644 0711 0600 0640"
+    expect modes_now(council_tree) == "0710 0700 0644 0710 0600 0640"
     expect run_command("show -g 100 tree").stdout == "readable minutes/march.txt\n"
     expect run_command("apply -g 100 tree list").stdout == "shared   minutes/march.txt\n"
   })
@@ -159,7 +159,7 @@ test "a run stops if the disk ignores a new mode" with scenarios {
       io.save("tree/a", "text")
     })
 
-    message = "stopped partway, and can be run again: the disk didn't keep the new mode of a"
+    message = "stopped partway, and can be run again: the disk didn't keep the new mode of ."
     expect run_command("apply -g 0 tree -", input: "a")
       == CommandResult { exit_code: 3, stderr: "open-only: {message}\n" }
   })

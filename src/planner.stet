@@ -73,12 +73,9 @@ fn arrivals_if_opened(tree: Tree, group: Int) -> List<Arrivals> {
 // Returns `mode` changed to give every member these rights, and no newcomer any others.
 fn shared_mode(inode: Inode, mode: Mode, here: Arrivals, rights: Rights) -> Mode {
   if inode.group == here.group {
-    others = if here.exposes_other_bits(inode) {
-      no_rights
-    } else {
-      mode.others.intersection(rights)
-    }
-
+    // The group's own folder lets nobody else through, so what's below it stays in the group.
+    shuts_out_others = inode.kind is :folder or here.exposes_other_bits(inode)
+    others = if shuts_out_others { no_rights } else { mode.others.intersection(rights) }
     return Mode { ..mode, group: rights, others }
   }
 

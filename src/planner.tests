@@ -52,13 +52,13 @@ test "a folder is listable only if each name in it is a paper or on the way to o
 
 test "what the group could read before is closed if it isn't listed" {
   tree = "./ 0755 staff\na 0644 staff\nb 0644 staff\nc 0664 council"
-  expect changes(tree, "a") == ". 0711, b 0600, c 0660"
+  expect changes(tree, "a") == ". 0710, b 0600, c 0660"
   expect changes(tree, "") == ". 0700"
 }
 
 test "the group is left with no right to write, or to run a paper" {
   expect changes("./ 0700 staff\nd/ 0777 staff\nd/a 4777 staff", "d/a")
-    == ". 0750, d 0755, d/a 4744"
+    == ". 0750, d 0750, d/a 4744"
 }
 
 test "the council keeps its own files when its folders are opened" {
@@ -79,6 +79,7 @@ test "another group's paper is refused if outsiders would come to read it" {
 
 test "another group's paper is shared if only members get to it, or if everyone did already" {
   expect changes("./ 0700 staff\na 0600 council", "a") == ". 0750, a 0644"
+  expect changes("./ 0755 staff\na 0640 council", "a") == ". 0750, a 0644"
   expect changes("./ 0755 council\na 0644 council", "a") == ""
 }
 

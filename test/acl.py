@@ -51,6 +51,7 @@ os.chmod("tree/c", 0o644)
 expect("plan", GROUP + 2, "c", 0, ["tighten  0640 -> 0600 b", "shared   c"])
 
 expect("apply", GROUP, "a\nc", 1, [
+    "tighten  0711 -> 0710 .",
     "tighten  0640 -> 0600 a",
     "tighten  0640 -> 0600 b",
     "refused  a: it has an ACL, so modes alone don't say who may use it",
