@@ -4,35 +4,42 @@ import file_details { Opened }
 import io
 import unix { Metadata }
 import ./modes { Mode }
-import ./proposals { Job, Proposal }
+import ./proposals { Proposal }
 import ./report
 import ./scan
 import ./steps { Step }
 import ./trees { Inode, Tree }
 
 // Takes the proposal's steps, and prints each once it's taken. It stops at the first that fails.
-// Returns the proposal that it finished with.
-pub fn carry_out(top_folder: io.Folder, job: Job, take first: Proposal) -> Proposal {
-  var proposal = first
-  if not proposal.approved.steps.tightenings.is_empty() {
-    take_steps(top_folder, proposal.tree, proposal.approved.steps.tightenings)
+pub fn carry_out(top_folder: io.Folder, proposal: Proposal) {
+  claim before open_up(_, _) { tighten returned _ and io.Folder.sync_tree returned _ }
 
-    // Tightening may take a while, so what's opened is decided from a fresh look.
-    proposal = proposals.make(top_folder, job)
-    if not proposal.approved.steps.tightenings.is_empty() {
-      fail error.other("the tree changed while it was being tightened")
-    }
-  }
+  tighten(top_folder, proposal)
 
   // After a power cut, the disk mustn't hold an opening without the tightenings. Those may be from
   // an earlier run that was killed, so this is needed even if there were none in this one.
   top_folder.sync_tree()
-  if not proposal.approved.steps.openings.is_empty() {
-    take_steps(top_folder, proposal.tree, proposal.approved.steps.openings)
-    top_folder.sync_tree()
-  }
+  open_up(top_folder, proposal)
+}
 
-  proposal
+fn tighten(top_folder: io.Folder, proposal: Proposal) {
+  steps = proposal.approved.steps
+  take_steps(top_folder, proposal.tree, steps.tightenings)
+  if steps.tightenings.is_empty() or steps.openings.is_empty() { return }
+
+  // That may have taken a while, and the openings are only safe in the tree that was planned for.
+  var expected = copy proposal.tree.inodes
+  for step in steps.tightenings { expected[step.inode].mode = step.to }
+  found = scan.read_tree(top_folder)
+  if found.entries != proposal.tree.entries or found.inodes != expected {
+    fail error.other("the tree changed while it was being tightened")
+  }
+}
+
+fn open_up(top_folder: io.Folder, proposal: Proposal) {
+  if proposal.approved.steps.openings.is_empty() { return }
+  take_steps(top_folder, proposal.tree, proposal.approved.steps.openings)
+  top_folder.sync_tree()
 }
 
 fn take_steps(top_folder: io.Folder, tree: Tree, steps: [Step]) {

@@ -62,7 +62,10 @@ fn apply(top_path: Path, job: Job) -> u8 {
 
   proposal = proposals.make(top_folder, job)
   closed_above = approach.closed_folder(top_path, job.group)
-  conclude(changes.carry_out(top_folder, job, proposal), closed_above) catch e {
+  {
+    changes.carry_out(top_folder, proposal)
+    conclude(proposal, closed_above)
+  } catch e {
     io.report(stopped_partway, "open-only: stopped partway, and can be run again: {e}")
   }
 }

@@ -1,0 +1,147 @@
+// Runs the real main while the machine fails, or while others change the tree.
+import file_details
+import io
+import sim
+import server/scenarios { check_concurrent, kill, main_host, power_loss, run_command, write_file }
+import ./machines
+import ./main
+import ./model
+import ./sketches { position, sketch }
+
+const sample = """
+  ./ 0700 staff
+  cases/ 0755 staff
+  cases/meier 0644 staff links=2
+  minutes/ 0705 staff
+  minutes/alias = cases/meier
+  minutes/draft 0666 council
+  minutes/march 0620 staff
+  """
+
+const apply = "apply -g 100 tree list"
+const final_modes = [0o710, 0o700, 0o600, 0o710, 0o600, 0o640]
+
+// More file operations than a run makes. Each test expects that of its last try.
+const operations = 400
+
+fn with_sample(scene: fn()) {
+  scenarios.run(
+    main.main,
+    autostart: false,
+    files: [("list", "minutes/march"), ("other", "minutes/draft")],
+    () => {
+      main_host().run_function(() => machines.create(sketch(sample)))
+      scene()
+    },
+  )
+}
+
+fn modes_now() -> List<Int> {
+  main_host().run_function(() => machines.modes_on_disk(sketch(sample))).map(mode => mode.bits())
+}
+
+fn expect_no_harm_and_recovery() {
+  tree = sketch(sample)
+  model.expect_no_harm(tree, [position(tree, "minutes/march")], model.everyone(Map()), modes_now())
+  expect run_command(apply).exit_code == 0
+  expect modes_now() == final_modes
+}
+
+test "a run that's killed anywhere exposes nothing, and can be run again" with scenarios {
+  set_time_limit(120s)
+  with_sample(() => {
+    operation = each(1..=operations)
+    (_, killed) = sim.pause_at_file_operation(operation, 1m, () => run_command(apply), _ => kill())
+    if operation == operations { expect killed is none }
+    expect_no_harm_and_recovery()
+  })
+}
+
+test "a power cut after any change exposes nothing, whatever the disk loses" with scenarios {
+  set_time_limit(120s)
+  with_sample(() => {
+    (changes, loss) = (each(0..=40), each(0..8))
+    main_host().edit_disk(disk => { disk.power_loss_after = changes })
+    exit_code = run_command(apply).exit_code
+    if changes == 40 { expect exit_code == 0 }
+    main_host().edit_disk(disk => disk.restart(loss))
+    if exit_code == 0 { expect modes_now() == final_modes }
+    expect_no_harm_and_recovery()
+  })
+}
+
+test "a change that fails stops the run, which says so" with scenarios {
+  with_sample(() => {
+    changes = each(0..=40)
+    main_host().edit_disk(disk => { disk.failing_changes = [changes] })
+    exit_code = run_command(apply).exit_code
+    has_failed = main_host().edit_disk(disk => replace(edit disk.failing_changes, []).is_empty())
+    expect exit_code == if has_failed { 3 } else { 0 }
+    if changes == 40 { expect not has_failed }
+    expect_no_harm_and_recovery()
+  })
+}
+
+test "two runs with different lists act as if one came after the other" with scenarios {
+  set_time_limit(120s)
+  with_sample(() => {
+    check_concurrent(apply, "apply -g 100 tree other", reads: ["show -g 100 tree"], busy: [
+      "locked",
+    ])
+  })
+}
+
+// Puts a link to a file outside the tree in place of the paper.
+fn swap_paper(is_symlink: Bool) {
+  io.save("outside/secret", "text")
+  file_details.chown("outside/secret", 0, sketches.staff)
+  file_details.chmod("outside/secret", 0o600)
+  io.remove("tree/minutes/march")
+  if is_symlink {
+    file_details.make_symlink("/here/outside/secret", "tree/minutes/march")
+  } else {
+    file_details.make_hard_link("outside/secret", "tree/minutes/march")
+  }
+}
+
+test "swapping a paper for a link never changes a file outside the tree" with scenarios {
+  set_time_limit(120s)
+  with_sample(() => {
+    (operation, is_symlink) = (each(1..=operations), each(true, false))
+    (_, swapped) = sim.pause_at_file_operation(
+      operation,
+      1m,
+      () => run_command(apply),
+      _ => main_host().run_function(() => swap_paper(is_symlink)),
+    )
+
+    if operation == operations { expect swapped is none }
+    secret = main_host().run_function(() => file_details.metadata("outside/secret", follow: false))
+    if swapped is not none { expect secret?.mode == 0o600 }
+  })
+}
+
+test "nothing is opened if a neighbor is loosened while the tree is being tightened"
+    with scenarios {
+  set_time_limit(120s)
+  with_sample(() => {
+    operation = each(1..=operations)
+    (result, was_loosened) = sim.pause_at_file_operation(
+      operation,
+      1m,
+      () => run_command(apply),
+      _ => {
+        // The first step has been taken, and the last tightening hasn't.
+        modes = modes_now()
+        if modes[1] != 0o700 or modes[5] != 0o620 { return false }
+        main_host().run_function(() => file_details.chmod("tree/cases", 0o750))
+        true
+      },
+    )
+
+    if was_loosened == true {
+      expect result.exit_code == 3 and not result.stdout.contains("open ")
+      expect_no_harm_and_recovery()
+    }
+  })
+}
