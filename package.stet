@@ -7,3 +7,4 @@ limits src/main.stet
   may edit $1
   may run /usr/bin/getent -- group *, /usr/bin/id -G *
   only src/approach may use system.any_path
+  only src/changes may use file_details.set_metadata

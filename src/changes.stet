@@ -12,13 +12,13 @@ import ./trees { Inode, Tree }
 
 // Takes the proposal's steps, and prints each once it's taken. It stops at the first that fails.
 pub fn carry_out(top_folder: io.Folder, proposal: Proposal) {
-  claim before open_up(_, _) { tighten returned _ and io.Folder.sync_tree returned _ }
+  claim before open_up(_, _) { tighten returned _ and sync returned _ }
 
   tighten(top_folder, proposal)
 
   // After a power cut, the disk mustn't hold an opening without the tightenings. Those may be from
   // an earlier run that was killed, so this is needed even if there were none in this one.
-  top_folder.sync_tree()
+  sync(top_folder)
   open_up(top_folder, proposal)
 }
 
@@ -39,7 +39,21 @@ fn tighten(top_folder: io.Folder, proposal: Proposal) {
 fn open_up(top_folder: io.Folder, proposal: Proposal) {
   if proposal.approved.steps.openings.is_empty() { return }
   take_steps(top_folder, proposal.tree, proposal.approved.steps.openings)
-  top_folder.sync_tree()
+  sync(top_folder)
+}
+
+// Syncing the whole disk is one call, and covers the files that we can't open.
+fn sync(top_folder: io.Folder) {
+  claim if succeeds {
+    FileControl.sync_filesystem returned :done or io.Folder.sync_tree returned _
+  }
+
+  match FileControl.sync_filesystem(top_folder.handle) {
+    :done => {}
+    :failed(:invalid) => top_folder.sync_tree()  // This kind of disk can't be synced as a whole.
+    :failed(reason) => fail top_folder.error("", reason)
+    :timed_out | :canceled | :malformed => fail error.other("the disk didn't answer a sync")
+  }
 }
 
 fn take_steps(top_folder: io.Folder, tree: Tree, steps: [Step]) {

@@ -1,7 +1,9 @@
 // The command line, and the order in which each command does its work.
 import cli
 import error
+import file_details
 import io
+import unix
 import ./accounts
 import ./approach
 import ./changes
@@ -26,6 +28,27 @@ data Sharing {
 }
 
 Options is cli.Cli { group as "-g --group GROUP", command as "COMMAND" }
+
+// Nothing changes but modes. The other exceptions lock and sync the tree, or look up accounts.
+claim never uses files except [
+  files.read,
+  file_details.set_metadata,
+  io.Folder.open_to_edit,
+  io.Folder.lock,
+  io.Folder.sync_tree,
+  FileControl.sync_filesystem,
+  accounts.group_id,
+  accounts.groups_of_owners,
+]
+
+claim before file_details.set_metadata(
+  modified: modified,
+  accessed: accessed,
+  user: user,
+  group: group,
+) {
+  modified is none and accessed is none and user is none and group is none
+}
 
 const all_met: u8 = 0
 const some_refused: u8 = 1
