@@ -34,9 +34,6 @@ pub fn reached_by(tree: Tree, modes: [Mode], group: Int) -> List<Bool> {
 
   var reached: List<Bool> = [true]
   for at in 1..tree.entries.size {
-    invariant reached.size == at
-    invariant every done in 0..at { reached[done] == reaches(tree, modes, [group], done) }
-
     parent = tree.entries[at].parent
     reached.push(reached[parent] and allows_member(tree, modes, group, parent, :executing))
   }

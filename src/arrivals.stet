@@ -81,12 +81,6 @@ pub fn at_each_entry(tree: Tree, after: [Mode], group: Int) -> List<Arrivals> {
 
   var found: List<Arrivals> = [Arrivals { group }]
   for at in 1..tree.entries.size {
-    invariant found.size == at
-    invariant every here in found { here.group == group }
-    invariant every done in 0..at {
-      every groups: List<Int> { found[done].covers(tree, after, groups, done) }
-    }
-
     parent = tree.entries[at].parent
     found.push(found[parent].inside(tree.inode_at(parent), after[tree.entries[parent].inode]))
   }

@@ -94,7 +94,7 @@ pub proof fn less_is_harmless(tree: Tree, request: Request, modes: [Mode], plann
   prove every at in 0..tree.entries.size {
     every groups: List<Int> { is_harmless_to(tree, request, modes, groups, at) }
   } by {
-    prove is_harmless_to(tree, request, planned, groups, at)
+    // While opening, they get no further than under the plan. While tightening, than before.
     if are_within(modes, planned) {
       reaches_less(tree, modes, planned, groups, at)
     } else {

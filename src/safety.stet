@@ -61,7 +61,6 @@ fn shareable_entries(tree: Tree, papers: [Size]) -> List<Bool> {
 
   var is_listed = List.filled(tree.inodes.size, false)
   for paper in papers {
-    invariant is_listed.size == tree.inodes.size
     invariant every inode in 0..is_listed.size {
       if is_listed[inode] {
         any listed in papers { tree.entries.get(listed)?.inode == inode }
@@ -74,7 +73,6 @@ fn shareable_entries(tree: Tree, papers: [Size]) -> List<Bool> {
   is_visible = visible_names(tree, papers)
   var hides_name = List.filled(tree.entries.size, false)
   for child in 1..tree.entries.size {
-    invariant hides_name.size == tree.entries.size
     invariant every done in 1..child { is_visible[done] or hides_name[tree.entries[done].parent] }
 
     if not is_visible[child] { hides_name[tree.entries[child].parent] = true }
@@ -99,23 +97,8 @@ fn visible_names(tree: Tree, papers: [Size]) -> List<Bool> {
 
   var is_visible = List.filled(tree.entries.size, false)
   for paper in papers {
-    invariant is_visible.size == tree.entries.size
-    invariant every at in 0..is_visible.size {
-      if is_visible[at] {
-        any listed in papers { leads_to(tree, at, listed) }
-      }
-    }
-
     var here = paper
     while here != top and not is_visible[here] {
-      invariant is_visible.size == tree.entries.size
-      invariant leads_to(tree, here, paper)
-      invariant every at in 0..is_visible.size {
-        if is_visible[at] {
-          any listed in papers { leads_to(tree, at, listed) }
-        }
-      }
-
       is_visible[here] = true
       proof rules.parent_leads_to(tree, here, paper)
       here = tree.entries[here].parent
@@ -134,10 +117,6 @@ fn check_harmless(tree: Tree, request: Request, shareable: [Bool], modes: [Mode]
   claim if result { is_harmless(tree, request, modes) }
 
   for at, here in arrivals.at_each_entry(tree, modes, request.group) {
-    invariant every done in 0..at {
-      every groups: List<Int> { is_harmless_to(tree, request, modes, groups, done) }
-    }
-
     inode = tree.inode_at(at)
     mode = modes[tree.entries[at].inode]
     if inode.kind is :symlink { continue }

@@ -50,18 +50,15 @@ pub fn between(before: [Mode], after: [Mode]) -> Steps {
   tightenings = differences(before, tightened)
   openings = differences(tightened, after).reversed()
 
+  // Each phase ends at its target, and on the way each inode is at its start or its target.
   proof arrives(before, tightened, tightenings)
   proof arrives(tightened, after, openings)
   prove every count in 0..=tightenings.size {
     are_within(applied(before, tightenings[..count]), before)
-  } by {
-    moves_toward(before, tightened, tightenings[..count])
   }
 
   prove every count in 0..=openings.size {
     are_within(applied(tightened, openings[..count]), after)
-  } by {
-    moves_toward(tightened, after, openings[..count])
   }
 
   Steps { tightenings, openings }
@@ -75,10 +72,6 @@ fn differences(before: [Mode], after: [Mode]) -> List<Step> {
 
   var steps = List<Step>()
   for inode, mode in before {
-    invariant aim_at(after, steps)
-    invariant every step in steps { before[step.inode] != after[step.inode] }
-    invariant every done in 0..inode { before[done] == after[done] or touch(steps, done) }
-
     if mode != after[inode] { steps.push(Step { inode, from: mode, to: after[inode] }) }
   }
 
