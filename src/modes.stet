@@ -55,6 +55,16 @@ pub fn Mode.of(bits: Bits) -> Mode {
   Mode { upper: bits / 64, group: Rights.of_digit(bits / 8 % 8), others: Rights.of_digit(bits % 8) }
 }
 
+// The rules are stated in rights, so this ties them to the bits of chmod(2).
+pub proof fn rights_are_the_usual_bits(mode: Mode) {
+  claim mode.group.has(:reading) == (mode.bits() / 0o40 % 2 == 1)
+  claim mode.group.has(:writing) == (mode.bits() / 0o20 % 2 == 1)
+  claim mode.group.has(:executing) == (mode.bits() / 0o10 % 2 == 1)
+  claim mode.others.has(:reading) == (mode.bits() / 0o4 % 2 == 1)
+  claim mode.others.has(:writing) == (mode.bits() / 0o2 % 2 == 1)
+  claim mode.others.has(:executing) == (mode.bits() % 2 == 1)
+}
+
 pub fn Mode.bits(self) -> Bits { @upper * 64 + @group.digit() * 8 + @others.digit() }
 
 pub fn Mode.rights_of(self, is_in_group: Bool) -> Rights {

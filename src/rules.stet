@@ -57,7 +57,7 @@ pub spec fn is_harmless_to(
     and (may_gain or not gains(tree, modes, groups, at, :reading))
 }
 
-// Being in the group lets nobody read anything else, even what they could read before.
+// Someone in just the group can read nothing else, even what they could read before.
 pub spec fn shares_only_papers(tree: Tree, request: Request, modes: [Mode]) -> Bool {
   every at in 0..tree.entries.size {
     if has_mode(tree, at) and can(tree, modes, [request.group], at, :reading) {
