@@ -2,17 +2,47 @@
 
 ## Open questions
 - **Who is "the group"?** SPEC.md doesn't say what else a member may be. A member may also be in
-  any other group, and may own files in the tree, so the program guards against all of those.
+  any other group, and may own files in the tree, so the program guards against all of those. The
+  price is that a neighbor can lose its own group's bits, if people in that group could be new there.
 - **May others read the papers too?** A paper that belongs to another group can only be opened by
-  the bits for everyone. That gives away more than was asked, so it's refused unless the operator
-  allows it.
-- **What if only some requests can be met?** The others are met, and the rest are reported.
+  the bits for everyone. If that gives away more than was asked, it's refused unless the operator
+  passes `--allow-others`.
+- **What if only some requests can be met?** The others are met, and the rest are reported. A refused
+  paper is closed like any neighbor, even if the group could read it before.
 
 ## Rules that must always hold
 1. No unlisted file becomes reachable and readable by the group, even between two steps.
 2. A folder is made listable only if all its names may be seen.
 3. A file with hard links outside the tree is reported and left unchanged.
 4. After a run, the group can read each listed paper, or else the report says why not.
-5. After a run, the group can read nothing in the tree but listed papers.
+5. After a run, someone who is in just the group can read no file in the tree but a listed paper.
 6. Nobody gains the right to write anything, apart from a listed paper's own owner.
 7. Nothing changes but modes inside the tree, and a plan changes nothing.
+
+## Other rules
+- A name may be seen if it's listed, or is a folder on the way to a listed one. A folder is made
+  listable when all of its names are shared, unless that would show them to people outside the group.
+- Listing one name of a file lists the file. Its other names stay hidden.
+- The group is left with just the right to read a paper, and to pass or list a folder. The owner's
+  bits, and the set-ID and sticky bits, never change.
+- A neighbor loses its bits for everyone, and so does a folder on the way that belongs to the group.
+  What's behind a closed folder is left as it is.
+- A folder on the way that belongs to another group is opened for everyone to pass.
+- A mode can't change if the file has outside links, is a mount point, or isn't the operator's to
+  change, or if the change would clear its set-group-ID bit. If such a file is a loose neighbor, its
+  folder is closed and the papers below are refused. If it's the top folder, that's an error.
+- A paper whose mode can't change is still shared if that mode is right already.
+- Papers are refused if the way to them would let someone get to an unlisted file or a folder that
+  they own, since an owner can change any mode. An owner whom the system doesn't know counts as a
+  member of just the group.
+- A paper or a folder on the way that has an ACL is refused. A neighbor's ACL is shut off, by
+  clearing its group's bits, if it names the group or if anyone new can get to it.
+- Symbolic links in the tree are never followed, and mounts in it are never entered.
+- If a folder above the tree keeps the group out, the tree is still made ready.
+- An empty list closes the tree to the group. A list that has a NUL is split at NULs, as from
+  `find -print0`. Otherwise empty lines, carriage returns at the ends of lines and a byte-order mark
+  are ignored.
+- In the output, a backslash, a control character or a byte that isn't UTF-8 is written as `\xNN`.
+- `apply` takes an flock on the top folder, and gives up at once if that's held.
+- If anything in the tree is added, removed or given other rights during the tightening, `apply`
+  stops before it opens anything.
