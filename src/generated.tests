@@ -115,8 +115,9 @@ fn expect_rules_kept(case: Case) {
   }
 
   member = Person { user: model.stranger, groups: [staff] }
+  granted = plan.outcomes.filter(outcome => outcome.obstacle is none).map(outcome => outcome.paper)
   for at in 0..tree.entries.size {
-    expect model.may_be_shown(tree, papers, at) or not model.may(tree, now, member, at, read_bit)
+    expect model.may_be_shown(tree, granted, at) or not model.may(tree, now, member, at, read_bit)
   }
 }
 
@@ -132,7 +133,15 @@ test "in a tree of root's and the group's, every request is met" (seed: u32) {
 }
 
 test "a run that starts after any step goes on with just the remaining steps" (seed: u32) {
-  case = random_case(seed, is_easy: false)
+  expect_same_steps_on_resuming(random_case(seed, is_easy: false))
+}
+
+// These found a refused paper that was left readable by another name.
+test "rare trees that once changed their plan on resuming" {
+  expect_same_steps_on_resuming(random_case(each(u32(2196822957), 168536, 656973), is_easy: false))
+}
+
+fn expect_same_steps_on_resuming(case: Case) {
   (_, all_steps) = plan_and_steps(case) else return
   var now = model.original_modes(case.tree)
   for done, step in all_steps {

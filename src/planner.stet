@@ -36,13 +36,12 @@ pub data CannotCloseTop { restraint: Restraint }
 // `restraints` has one for each inode.
 pub fn plan(tree: Tree, request: Request, restraints: [Restraint?]) -> Plan {
   planner = Planner { tree, request, restraints, arrivals: arrivals_if_opened(tree, request.group) }
-  verdicts = planner.verdicts()
+  (verdicts, obstacles) = planner.settle()
   if verdicts[top] is not :share(_) and planner.closing_restraint(top) is some(restraint) {
     fail CannotCloseTop { restraint }
   }
 
-  outcomes =
-    request.papers.map(paper => Outcome { paper, obstacle: obstacle_to(tree, verdicts, paper) })
+  outcomes = request.papers.map(paper => Outcome { paper, obstacle: obstacles.get(paper) })
   Plan { modes: planner.choose_modes(verdicts, outcomes), outcomes }
 }
 
@@ -108,12 +107,29 @@ type Verdict = share(Rights) | unwanted | refuse(Obstacle)
 // What the verdicts on a folder's entries add up to.
 data Contents { has_shared: Bool = false, has_hidden: Bool = false, obstacle: Obstacle? = none }
 
+// Returns the final verdicts, and the obstacle to each refused paper. Once a paper is refused, its
+// other names have to be closed, which may keep more folders shut. So this judges the papers that
+// are left again, until none is refused.
+fn Planner.settle(self) -> (List<Verdict>, Map<Size, Obstacle>) {
+  var obstacles = Map<Size, Obstacle>()
+  loop {
+    papers = @request.papers.filter(paper => not obstacles.has(paper))
+    verdicts = @verdicts(papers)
+    refused_before = obstacles.size
+    for paper in papers {
+      if obstacle_to(@tree, verdicts, paper) is some(obstacle) { obstacles[paper] = obstacle }
+    }
+
+    if obstacles.size == refused_before { return (verdicts, obstacles) }
+  }
+}
+
 // Judges each entry after all that's inside it.
-fn Planner.verdicts(self) -> List<Verdict> {
+fn Planner.verdicts(self, papers: [Size]) -> List<Verdict> {
   count = @tree.entries.size
   var verdicts = List.filled(count, Verdict.unwanted), contents = List.filled(count, Contents {})
   var is_paper = List.filled(@tree.inodes.size, false)
-  for paper in @request.papers {
+  for paper in papers {
     verdicts[paper] = @paper_verdict(paper)
     if verdicts[paper] is :share(_) { is_paper[@tree.entries[paper].inode] = true }
   }
@@ -238,7 +254,7 @@ fn Planner.choose_modes(self, verdicts: [Verdict], outcomes: [Outcome]) -> List<
       mode = shared_mode(inode, mode, @arrivals[at], rights)
     } else if is_granted[entry.inode] {
       mode = shared_mode(inode, mode, @arrivals[at], to_read)
-    } else if @restraints[entry.inode] is none {
+    } else {
       mode = closed_mode(inode, mode, @arrivals[at])
     }
   }

@@ -121,6 +121,19 @@ test "a neighbor with a link outside the tree is no obstacle if it's tight or be
   expect changes(tree, "a") == ". 0710, d 0700"
 }
 
+test "a refused paper isn't left readable by another name" {
+  tree = """
+    ./ 0700 staff
+    a 0640 staff
+    d/ 0700 staff
+    d/loose 0640 staff links=2
+    d/paper 0640 staff links=3
+    alias = d/paper
+    """
+  expect changes(tree, "a d/paper")
+    == "a refused at alias: cannot_close(outside_links), d/paper refused at d/loose: cannot_close(outside_links)"
+}
+
 test "an operator who isn't root plans around what they can't change" {
   tree = sketch("""
     ./ 0770 council owner=7
