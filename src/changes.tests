@@ -8,14 +8,18 @@ import ./sketches { sketch, staff }
 with Fs, Disk, FileInfo, FileControl = FakeDisk.new(), Stdout = FakeStdout.new()
 with Exec, Scripts = FakeExec.new(), Net = FakeStreams.new()
 
-fn share(paths: List<Text>, operator: Account) {
-  top_folder = io.Folder.open_to_edit("tree")
-  carry_out(top_folder, proposals.make(top_folder, Job {
-    group: staff,
-    paths,
-    allows_others: false,
-    operator,
-  }))
+fn propose(paths: List<Text>, operator: Account = Account { user: 0 }) -> Proposal {
+  job = Job { group: staff, paths, allows_others: false, operator }
+  proposals.make(io.Folder.open_to_read("tree"), job)
+}
+
+fn apply(proposal: Proposal) { carry_out(io.Folder.open_to_edit("tree"), proposal) }
+
+fn share(paths: List<Text>, operator: Account) { apply(propose(paths, operator)) }
+
+fn why_it_stops(proposal: Proposal) -> Text {
+  apply(proposal) catch e { return "{e}" }
+  "it doesn't"
 }
 
 fn modes_now(tree: Tree) -> Text {
@@ -44,4 +48,48 @@ test "on a disk that can't be synced as a whole, the files are synced" {
   share(["a"], Account { user: 0 })
   Disk.restart(each(0..8))
   expect modes_now(tree) == "0710 0640 0600"
+}
+
+// What someone else may do to the file "a" once the tree has been scanned.
+type Meddling = link_outside | chgrp | chown | chmod | put_lookalike
+
+fn meddle(meddling: Meddling, mode: modes.Bits) {
+  match meddling {
+    :link_outside => file_details.make_hard_link("tree/a", "outside/a")
+    :chgrp => file_details.chown("tree/a", none, sketches.finance)
+    :chown => file_details.chown("tree/a", 7, none)
+    :chmod => file_details.chmod("tree/a", mode ^ 0o100)
+    :put_lookalike => {
+      io.save("outside/a", "other text")
+      file_details.chown("outside/a", 0, staff)
+      file_details.chmod("outside/a", mode)
+      io.rename("outside/a", "tree/a")
+    }
+  }
+}
+
+test "a file that has changed in any way since the scan is left alone" {
+  // Each plan has one step: to open a paper, to tighten a file, or to tighten a pipe by its name.
+  (line, list) = each(("a 0600 staff", "a b"), ("a 0640 staff", "b"), ("a 0640 staff special", "b"))
+  tree = sketch("./ 0710 staff\n{line}\nb 0640 staff\nhidden 0600 staff")
+  machines.create(tree)
+  proposal = propose(list.words().map(word => "{word}"))
+  meddle(each(Meddling.all), tree.inodes[1].mode.bits())
+  before = modes_now(tree)
+  expect why_it_stops(proposal) == `"a" has changed since it was examined`
+  expect modes_now(tree) == before
+}
+
+test "nothing is opened if a name comes or goes before the tightening ends, wherever it is" {
+  tree = sketch("./ 0700 staff\na 0600 staff\nshut/ 0750 staff\nshut/old 0600 staff")
+  machines.create(tree)
+  proposal = propose(["a"])
+  match each("add", "remove", "rename") {
+    "add" => io.save("tree/shut/new", "text")
+    "remove" => io.remove("tree/shut/old")
+    else => io.rename("tree/shut/old", "tree/shut/new")
+  }
+
+  expect why_it_stops(proposal) == "the tree changed while it was being tightened"
+  expect modes_now(sketch("./ 0700 staff\na 0600 staff")) == "0700 0600"
 }

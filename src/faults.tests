@@ -24,13 +24,15 @@ const final_modes = [0o710, 0o700, 0o600, 0o710, 0o600, 0o640]
 // More file operations than a run makes. Each test expects that of its last try.
 const operations = 400
 
-fn with_sample(scene: fn()) {
+fn with_sample(scene: fn()) { with_tree(sample, scene) }
+
+fn with_tree(text: Str, scene: fn()) {
   scenarios.run(
     main.main,
     autostart: false,
     files: [("list", "minutes/march"), ("other", "minutes/draft")],
     () => {
-      main_host().run_function(() => machines.create(sketch(sample)))
+      main_host().run_function(() => machines.create(sketch(text)))
       scene()
     },
   )
@@ -143,5 +145,28 @@ test "nothing is opened if a neighbor is loosened while the tree is being tighte
       expect result.exit_code == 3 and not result.stdout.contains("open ")
       expect_no_harm_and_recovery()
     }
+  })
+}
+
+// If it were seen in both folders, its two links would seem to be inside the tree.
+test "no step is planned for a file with an outside link, even if it moves during the scan"
+    with scenarios {
+  set_time_limit(120s)
+  tree = """
+    ./ 0710 staff
+    linked 0600 staff links=2
+    minutes/ 0700 staff
+    """
+  with_tree(tree, () => {
+    operation = each(1..=100)
+    (result, moved) = sim.pause_at_file_operation(
+      operation,
+      1m,
+      () => run_command("plan -g 100 tree -", input: "linked"),
+      _ => main_host().run_function(() => io.rename("tree/linked", "tree/minutes/linked")),
+    )
+
+    if operation == 100 { expect moved is none }
+    expect not result.stdout.contains("0600 -> ")
   })
 }
