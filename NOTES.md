@@ -46,3 +46,5 @@
 - `apply` takes an flock on the top folder, and gives up at once if that's held.
 - If anything in the tree is added, removed or given other rights during the tightening, `apply`
   stops before it opens anything.
+- Before a step lets anyone into a folder, `apply` looks again at all that it leads to, and stops if
+  any of that has changed. What's behind a closed folder doesn't count.

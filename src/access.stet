@@ -1,5 +1,6 @@
 // Who can get to what through mode bits, by Linux's rule.
 import ./modes { Mode, Right }
+import ./restraints { root_user }
 import ./trees { Tree, top }
 
 // The spec functions are about someone who is in `groups`, isn't root and owns nothing in the tree.
@@ -91,4 +92,34 @@ pub fn readable_by_every_member(tree: Tree, modes: [Mode], group: Int) -> List<B
 fn allows_every_member(tree: Tree, modes: [Mode], group: Int, at: Size, right: Right) -> Bool {
   mode = modes[tree.entries[at].inode]
   mode.group.has(right) and (tree.inode_at(at).group == group or mode.others.has(right))
+}
+
+// Whether a folder above the entry stops all who are in the entry's group, or else all who aren't.
+pub fn is_out_of_reach(tree: Tree, modes: [Mode], at: Size, is_in_group: Bool) -> Bool {
+  require modes.size == tree.inodes.size, at < tree.entries.size
+  claim every groups: List<Int> {
+    if result and groups.has(tree.inode_at(at).group) == is_in_group {
+      not reaches(tree, modes, groups, at)
+    }
+  }
+
+  inode = tree.inode_at(at)
+  var here = at
+  while here != top {
+    invariant here < tree.entries.size
+    invariant every groups: List<Int> {
+      if reaches(tree, modes, groups, at) { reaches(tree, modes, groups, here) }
+    }
+
+    here = tree.entries[here].parent
+    folder = tree.inode_at(here)
+
+    // A folder doesn't stop its own owner.
+    if folder.owner != root_user and folder.owner != inode.owner { continue }
+    mode = modes[tree.entries[here].inode]
+    if not mode.group.can_execute and not mode.others.can_execute { return true }
+    if folder.group == inode.group and not mode.rights_of(is_in_group).can_execute { return true }
+  }
+
+  false
 }

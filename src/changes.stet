@@ -2,13 +2,16 @@
 import error
 import file_details { Opened }
 import io
-import unix { Metadata }
+import unix
+import ./access
 import ./modes { Mode }
+import ./planner
 import ./proposals { Proposal }
+import ./rechecks { Way, is_as_expected }
 import ./report
 import ./scan
 import ./steps { Step }
-import ./trees { Inode, Tree }
+import ./trees { Inode, Tree, top }
 
 // Takes the proposal's steps, and prints each once it's taken. It stops at the first that fails.
 pub fn carry_out(top_folder: io.Folder, proposal: Proposal) {
@@ -37,9 +40,32 @@ fn tighten(top_folder: io.Folder, proposal: Proposal) {
 }
 
 fn open_up(top_folder: io.Folder, proposal: Proposal) {
-  if proposal.approved.steps.openings.is_empty() { return }
-  take_steps(top_folder, proposal.tree, proposal.approved.steps.openings)
+  tree = proposal.tree
+  steps = proposal.approved.steps
+  if steps.openings.is_empty() { return }
+
+  way = Way(tree, planner.shared_papers(proposal.outcomes))
+  var modes = tree.modes()
+  for step in steps.tightenings { modes[step.inode] = step.to }
+  for step in steps.openings {
+    if may_let_someone_in(tree, modes, step) {
+      way.confirm(top_folder, tree.first_name(step.inode), modes)
+    }
+
+    take_steps(top_folder, tree, [step])
+    modes[step.inode] = step.to
+  }
+
   sync(top_folder)
+}
+
+// Whether the step opens a folder to someone who can get to it. If a folder further up still keeps
+// them out, it's the later step on that one that lets them in.
+fn may_let_someone_in(tree: Tree, modes: [Mode], step: Step) -> Bool {
+  tree.inodes[step.inode].kind is :folder and [true, false].any(is_in_group => {
+    step.to.rights_of(is_in_group) != step.from.rights_of(is_in_group)
+      and not access.is_out_of_reach(tree, modes, tree.first_name(step.inode), is_in_group)
+  })
 }
 
 // Syncing the whole disk is one call, and covers the files that we can't open.
@@ -65,20 +91,20 @@ fn take_steps(top_folder: io.Folder, tree: Tree, steps: [Step]) {
 
 fn take_step(top_folder: io.Folder, tree: Tree, step: Step) {
   path = tree.path_of_inode(step.inode)
-  expected = Inode { ..tree.inodes[step.inode], mode: step.from }
-  outcome = if step.inode == trees.top {
-    change_open(top_folder, expected, step.to)
+  expected = tree.inodes[step.inode]
+  outcome = if step.inode == top {
+    change_open(top_folder, expected, step)
   } else if not expected.is_examined {
-    top_folder.with_parent(path, (parent, name) => change_named(parent, name, expected, step.to))
+    top_folder.with_parent(path, (parent, name) => change_named(parent, name, expected, step))
   } else if expected.kind is :folder {
-    change_open(top_folder.subfolder(path), expected, step.to)
+    change_open(top_folder.subfolder(path), expected, step)
   } else {
-    change_open(top_folder.open(path), expected, step.to)
+    change_open(top_folder.open(path), expected, step)
   }
 
   match outcome {
     :done => {}
-    :stale => fail error.other("{path} has changed since it was examined")
+    :stale => fail rechecks.changed(tree, tree.first_name(step.inode))
     :ignored => fail error.other("the disk didn't keep the new mode of {path}")
   }
 }
@@ -87,28 +113,18 @@ fn take_step(top_folder: io.Folder, tree: Tree, step: Step) {
 type Outcome = done | stale | ignored
 
 // The check and the change are made on one open file, so swapping its name can't redirect them.
-fn change_open(file: any Opened, expected: Inode, mode: Mode) -> Outcome {
-  if not is_as_expected(file_details.metadata_of(file), expected) { return :stale }
-  file_details.set_metadata(file, mode: mode.bits())
-  if file_details.metadata_of(file).mode == mode.bits() { :done } else { :ignored }
+fn change_open(file: any Opened, expected: Inode, step: Step) -> Outcome {
+  if not is_as_expected(file_details.metadata_of(file), expected, step.from) { return :stale }
+  file_details.set_metadata(file, mode: step.to.bits())
+  if file_details.metadata_of(file).mode == step.to.bits() { :done } else { :ignored }
 }
 
 // For what can't be opened, such as a socket. Those are only ever tightened.
-fn change_named(parent: io.Folder, name: Str, expected: Inode, mode: Mode) -> Outcome {
+fn change_named(parent: io.Folder, name: Str, expected: Inode, step: Step) -> Outcome {
   before = file_details.metadata_in(parent, name) else return :stale
-  if not is_as_expected(before, expected) { return :stale }
-  file_details.set_metadata(parent, name, mode: mode.bits())
+  if not is_as_expected(before, expected, step.from) { return :stale }
+  file_details.set_metadata(parent, name, mode: step.to.bits())
   after = file_details.metadata_in(parent, name) else return :stale
   if not after.is_same_file(before) { return :stale }
-  if after.mode == mode.bits() { :done } else { :ignored }
-}
-
-fn is_as_expected(metadata: Metadata, expected: Inode) -> Bool {
-  found = scan.inode_of(metadata)
-  found.identity == expected.identity
-    and found.kind == expected.kind
-    and found.mode == expected.mode
-    and found.owner == expected.owner
-    and found.group == expected.group
-    and (found.kind is :folder or found.links == expected.links)
+  if after.mode == step.to.bits() { :done } else { :ignored }
 }

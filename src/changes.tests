@@ -93,3 +93,58 @@ test "nothing is opened if a name comes or goes before the tightening ends, wher
   expect why_it_stops(proposal) == "the tree changed while it was being tightened"
   expect modes_now(sketch("./ 0700 staff\na 0600 staff")) == "0700 0600"
 }
+
+fn save_draft(path: Path) {
+  io.save(path, "secret")
+  file_details.chmod(path, 0o644)
+}
+
+test "a folder stays shut if it would expose a file that was saved after the scan" {
+  // With each top, the modes at which the run has to stop. The last one lets its owner through.
+  (top_line, stopped_at) = each(
+    ("./ 0700 staff", "0700 0755 0750 0640"),
+    ("./ 0750 staff", "0750 0700 0750 0640"),
+    ("./ 0770 council", "0770 0700 0750 0640"),
+    ("./ 0701 council", "0701 0700 0750 0640"),
+    ("./ 0701 finance", "0701 0700 0750 0640"),
+    ("./ 0700 staff owner=7", "0700 0700 0750 0640"),
+  )
+  tree = sketch("{top_line}\nd/ 0700 council\nd/e/ 0750 staff\nd/e/a 0600 staff")
+  machines.create(tree)
+  Exec.register("/usr/bin/id", Script { steps: [:stdout("100\n")] })
+  proposal = propose(["d/e/a"])
+  save_draft("tree/d/e/draft")
+  expect why_it_stops(proposal) == `"d/e" has changed since it was examined`
+  expect modes_now(tree) == stopped_at
+}
+
+test "a folder stays shut if a neighbor that needed no step has changed since the scan" {
+  tree = sketch("./ 0700 staff\na 0600 staff\nb 0640 staff")
+  machines.create(tree)
+  proposal = propose(["b"])
+  meddle(each(Meddling.all), 0o600)
+  expect why_it_stops(proposal) == `"a" has changed since it was examined`
+  expect modes_now(tree).starts_with("0700")
+}
+
+test "a folder stays shut if it or a neighbor has been given an ACL since the scan" {
+  tree = sketch("./ 0770 council\nb 0660 council\nc/ 0770 council\npaper 0640 staff")
+  machines.create(tree)
+  proposal = propose(["paper"])
+
+  // This disk has no ACLs, so the test answers for it. The entries are asked about in their order.
+  at = each(0..3)
+  for _ in 0..at { FileInfo.get_attribute.answer_next(:failed(:missing)) }
+  FileInfo.get_attribute.answer_next(:ok([2, 0, 0, 0, 8, 0, 7, 0, u8(staff), 0, 0, 0]))
+  expect why_it_stops(proposal) == "\"{tree.path(at)}\" has changed since it was examined"
+  expect modes_now(tree) == "0770 0660 0770 0640"
+}
+
+test "work behind a closed folder doesn't stop the opening" {
+  tree = sketch("./ 0770 council\na 0600 staff\ncases/ 0770 council")
+  machines.create(tree)
+  proposal = propose(["a"])
+  save_draft("tree/cases/draft")
+  apply(proposal)
+  expect modes_now(tree) == "0771 0640 0770"
+}

@@ -27,6 +27,10 @@ pub data Obstacle { at: Size, cause: Cause }
 // A paper with no obstacle can be read under the plan.
 pub data Outcome { paper: Size, obstacle: Obstacle? }
 
+pub fn shared_papers(outcomes: [Outcome]) -> List<Size> {
+  outcomes.filter(outcome => outcome.obstacle is none).map(outcome => outcome.paper)
+}
+
 // `modes` has one for each inode, and `outcomes` one for each listed paper.
 pub data Plan { modes: List<Mode>, outcomes: List<Outcome> }
 

@@ -91,5 +91,7 @@ pub fn Tree.path(self, at: Size) -> Text {
   names.join("/")
 }
 
+pub fn Tree.first_name(self, inode: Size) -> Size { @first_names[inode] }
+
 // Returns one of the inode's paths.
 pub fn Tree.path_of_inode(self, inode: Size) -> Text { @path(@first_names[inode]) }
