@@ -49,14 +49,32 @@ fn open_up(top_folder: io.Folder, proposal: Proposal) {
   for step in steps.tightenings { modes[step.inode] = step.to }
   for step in steps.openings {
     if may_let_someone_in(tree, modes, step) {
-      way.confirm(top_folder, tree.first_name(step.inode), modes)
+      let_in(top_folder, tree, way, edit modes, step)
+    } else {
+      take_steps(top_folder, tree, [step])
+      modes[step.inode] = step.to
     }
-
-    take_steps(top_folder, tree, [step])
-    modes[step.inode] = step.to
   }
 
   sync(top_folder)
+}
+
+// Opens a folder if all that it leads to is as planned. Linux can't look and open in one call, so
+// this looks once more afterward, and shuts the folder again unless all is still well.
+fn let_in(top_folder: io.Folder, tree: Tree, way: Way, edit modes: [Mode], step: Step) {
+  at = tree.first_name(step.inode)
+  way.confirm(top_folder, at, modes)
+  take_step(top_folder, tree, step)
+  modes[step.inode] = step.to
+  {
+    io.write_stdout(report.step(tree, step))
+    way.confirm(top_folder, at, modes)
+  } catch e {
+    take_step(top_folder, tree, step.undone())
+    sync(top_folder)
+    io.write_stdout(report.step(tree, step.undone()))
+    fail e
+  }
 }
 
 // Whether the step opens a folder to someone who can get to it. If a folder further up still keeps

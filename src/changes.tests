@@ -148,3 +148,11 @@ test "work behind a closed folder doesn't stop the opening" {
   apply(proposal)
   expect modes_now(tree) == "0771 0640 0770"
 }
+
+test "a folder is shut again if the run can't go on to look at it" {
+  tree = sketch("./ 0700 staff\na 0640 staff")
+  machines.create(tree)
+  Stdout.write_unbuffered.answer_next(:failed(:closed))
+  expect apply(propose(["a"])) fails io.Error { reason: :closed, .. }
+  expect modes_now(tree) == "0700 0640"
+}

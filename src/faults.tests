@@ -170,3 +170,95 @@ test "no step is planned for a file with an outside link, even if it moves durin
     expect not result.stdout.contains("0600 -> ")
   })
 }
+
+// What a colleague may do in the folder "minutes" during a run.
+type Slip = save_draft | loosen_neighbor | rename_paper
+
+fn make_slip(slip: Slip) {
+  match slip {
+    :save_draft => {
+      io.save("tree/minutes/draft", "secret")
+      file_details.chmod("tree/minutes/draft", 0o644)
+    }
+    :loosen_neighbor => file_details.chmod("tree/minutes/april", 0o644)
+    :rename_paper => io.rename("tree/minutes/march", "tree/minutes/withdrawn")
+  }
+}
+
+fn top_mode() -> Int? {
+  main_host().run_function(() => file_details.metadata("tree", follow: false))?.mode
+}
+
+// Returns the mode that the top folder had at the time.
+fn slip_now(slip: Slip) -> Int? {
+  main_host().run_function(() => make_slip(slip))
+  top_mode()
+}
+
+test "a run never ends with a slip exposed, if that was made while the tree was shut"
+    with scenarios {
+  set_time_limit(120s)
+  tree = """
+    ./ 0700 staff
+    minutes/ 0700 staff
+    minutes/april 0600 staff
+    minutes/march 0600 staff
+    """
+  with_tree(tree, () => {
+    (operation, slip) = (each(1..=200), each(Slip.all))
+    (result, mode_then) =
+      sim.pause_at_file_operation(operation, 1m, () => run_command(apply), _ => slip_now(slip))
+
+    if operation == 200 { expect mode_then is none }
+    if mode_then != 0o700 { return }
+
+    power_loss()
+    shown = run_command("show -g 100 tree").stdout
+    if result.exit_code == 0 {
+      // The slip came before the scan, so the plan allowed for it.
+      expect shown == "listable .\nreadable minutes/march\n"
+    } else {
+      expect shown == "" and top_mode() == 0o700
+      expect result.stdout.contains("open     0700 -> 0750 .\n")
+        == result.stdout.ends_with("tighten  0750 -> 0700 .\n")
+    }
+  })
+}
+
+// Saves a draft before each of a run's file operations in turn, and counts the runs that went on
+// to open the tree, and had to shut it again.
+fn count_near_misses() -> Int {
+  var count = 0
+  for operation in 1..=operations {
+    main_host().run_function(() => {
+      io.remove("tree/minutes/draft")
+      file_details.chmod("tree", 0o700)
+    })
+
+    (result, mode_then) = sim.pause_at_file_operation(
+      operation,
+      1m,
+      () => run_command(apply),
+      _ => slip_now(:save_draft),
+    )
+
+    if mode_then is none { return count }
+    if mode_then == 0o700 and result.stdout.contains("tighten  0750 -> 0700 .") { count += 1 }
+  }
+
+  panic("a run makes more operations than were tried")
+}
+
+test "the moment in which a new file can get past the last look doesn't grow with the files"
+    with scenarios {
+  set_time_limit(120s)
+  tree = "./ 0700 staff\nminutes/ 0710 staff\nminutes/april 0600 staff\nminutes/march 0640 staff"
+  with_tree(tree, () => {
+    with_few = count_near_misses()
+    main_host().run_function(() => {
+      for number in 0..5 { io.save_private("tree/minutes/old-{number}", "text") }
+    })
+
+    expect with_few > 0 and count_near_misses() == with_few
+  })
+}

@@ -4,6 +4,8 @@ import ./modes { Mode }
 
 pub data Step { inode: Size, from: Mode, to: Mode }
 
+pub fn Step.undone(self) -> Step { Step { ..self, from: @to, to: @from } }
+
 // An inode that both loses and gains rights has a step in each list.
 pub data Steps { tightenings: List<Step>, openings: List<Step> }
 
