@@ -108,6 +108,7 @@ fn take_steps(top_folder: io.Folder, tree: Tree, steps: [Step]) {
 }
 
 fn take_step(top_folder: io.Folder, tree: Tree, step: Step) {
+  rechecks.confirm_other_names(top_folder, tree, step.inode)
   path = tree.path_of_inode(step.inode)
   expected = tree.inodes[step.inode]
   outcome = if step.inode == top {

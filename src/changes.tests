@@ -156,3 +156,14 @@ test "a folder is shut again if the run can't go on to look at it" {
   expect apply(propose(["a"])) fails io.Error { reason: :closed, .. }
   expect modes_now(tree) == "0700 0640"
 }
+
+test "a file is left alone if one of its names has been moved out of the tree since the scan" {
+  (mode, list) = each(("0600", "a"), ("0640", "b"))
+  tree = "./ 0710 staff\na {mode} staff links=2\nb 0640 staff\nshut/ 0700 staff"
+  machines.create(sketch("{tree}\nshut/alias = a"))
+  proposal = propose(["b", list])
+  io.rename("tree/shut/alias", "outside/alias")
+  if each(true, false) { io.save("tree/shut/alias", "another file") }
+  expect why_it_stops(proposal) == `"shut/alias" has changed since it was examined`
+  expect modes_now(sketch(tree)) == "0710 {mode} 0640 0700"
+}

@@ -26,6 +26,15 @@ pub fn changed(tree: Tree, at: Size) -> error.Error {
   error.other("{tree.path(at)} has changed since it was examined")
 }
 
+// A name that's moved out of the tree becomes an outside link, and the count of links stays the
+// same.
+pub fn confirm_other_names(top_folder: io.Folder, tree: Tree, inode: Size) {
+  for at in tree.other_names_of(inode) {
+    metadata = file_details.metadata_in(top_folder, tree.path(at)) else fail changed(tree, at)
+    if scan.inode_of(metadata).identity != tree.inodes[inode].identity { fail changed(tree, at) }
+  }
+}
+
 // The part of a tree that a plan opens.
 pub type Way {
   tree: read Tree,

@@ -29,7 +29,8 @@ pub const top = 0
 pub type Tree {
   pub readonly entries: List<Entry>,
   pub readonly inodes: List<Inode>,
-  first_names: List<Size>,  // for each inode, the first entry that names it
+  first_names: List<Size>,                     // for each inode, the first entry that names it
+  other_names: Map<Size, List<Size>> = Map(),  // the rest, for each inode that has several
 }
   claim @entries.size > 0
   claim every entry in @entries { entry.inode < @inodes.size }
@@ -50,13 +51,15 @@ pub fn Tree.add(edit self, parent: Size, name: Str, take inode: Inode) -> Size {
 
   @inodes.push(inode)
   @first_names.push(@entries.size)
-  @add_link(parent, name, @inodes.size - 1)
+  @entries.push(Entry { name, parent, inode: @inodes.size - 1 })
+  @entries.size - 1
 }
 
 // Adds another name for an inode, and returns the position of that name.
 pub fn Tree.add_link(edit self, parent: Size, name: Str, inode: Size) -> Size {
   require parent < @entries.size, inode < @inodes.size
 
+  @other_names.get_or_insert(inode, []).push(@entries.size)
   @entries.push(Entry { name, parent, inode })
   @entries.size - 1
 }
@@ -92,6 +95,8 @@ pub fn Tree.path(self, at: Size) -> Text {
 }
 
 pub fn Tree.first_name(self, inode: Size) -> Size { @first_names[inode] }
+
+pub fn Tree.other_names_of(self, inode: Size) -> List<Size> { @other_names.get(inode) else [] }
 
 // Returns one of the inode's paths.
 pub fn Tree.path_of_inode(self, inode: Size) -> Text { @path(@first_names[inode]) }
