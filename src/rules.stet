@@ -1,20 +1,29 @@
 // The rules that a plan has to keep, stated for the prover. src/safety.stet checks a plan by them.
 import ./access { can, reaches }
 import ./modes { Mode, Right }
-import ./planner { Plan, Request }
-import ./steps { are_within }
+import ./planner { Outcome, Plan, Request }
+import ./restraints { has_outside_links }
+import ./steps { Step, are_within }
 import ./trees { Tree, top }
 
-// The group may read a file that's listed, by whichever name, and list a folder if each name in it
-// is a listed one or on the way to one.
-pub spec fn may_be_read(tree: Tree, papers: [Size], at: Int) -> Bool {
+// The group may read a paper that's reported as shared, by whichever name, and list a folder if
+// each name in it is such a paper or on the way to one. A refused paper counts as an unlisted file.
+pub spec fn may_be_read(tree: Tree, outcomes: [Outcome], at: Int) -> Bool {
   entry = tree.entries.get(at) else return false
   if tree.inodes.get(entry.inode)?.kind != :folder {
-    return any paper in papers { tree.entries.get(paper)?.inode == entry.inode }
+    return any outcome in outcomes {
+      outcome.obstacle is none and tree.entries.get(outcome.paper)?.inode == entry.inode
+    }
   }
 
   every child in 1..tree.entries.size {
-    tree.entries[child].parent != at or any paper in papers { leads_to(tree, child, paper) }
+    tree.entries[child].parent != at or is_on_way(tree, outcomes, child)
+  }
+}
+
+pub spec fn is_on_way(tree: Tree, outcomes: [Outcome], at: Int) -> Bool {
+  any outcome in outcomes {
+    outcome.obstacle is none and leads_to(tree, at, outcome.paper)
   }
 }
 
@@ -37,33 +46,50 @@ spec fn gains(tree: Tree, modes: [Mode], groups: [Int], at: Int, right: Right) -
     and not can(tree, tree.modes(), groups, at, right)
 }
 
-// Whatever groups someone is in, all that they gain is to read what the request shares with them.
-pub spec fn is_harmless(tree: Tree, request: Request, modes: [Mode]) -> Bool {
+// Whatever groups someone is in, all that they gain is to read what is reported as shared.
+pub spec fn is_harmless(tree: Tree, request: Request, outcomes: [Outcome], modes: [Mode]) -> Bool {
   every at in 0..tree.entries.size {
-    every groups: List<Int> { is_harmless_to(tree, request, modes, groups, at) }
+    every groups: List<Int> { is_harmless_to(tree, request, outcomes, modes, groups, at) }
   }
 }
 
 pub spec fn is_harmless_to(
   tree: Tree,
   request: Request,
+  outcomes: [Outcome],
   modes: [Mode],
   groups: [Int],
   at: Int,
 ) -> Bool {
   is_invited = groups.has(request.group) or request.allows_others
-  may_gain = is_invited and may_be_read(tree, request.papers, at)
+  may_gain = is_invited and may_be_read(tree, outcomes, at)
   not gains(tree, modes, groups, at, :writing)
     and (may_gain or not gains(tree, modes, groups, at, :reading))
 }
 
-// Someone in just the group can read nothing else, even what they could read before.
-pub spec fn shares_only_papers(tree: Tree, request: Request, modes: [Mode]) -> Bool {
+// Whatever they could do before, someone in just the group can now only read what's shared, and
+// pass the folders on the way to it.
+pub spec fn shares_only_papers(tree: Tree, group: Int, plan: Plan) -> Bool {
   every at in 0..tree.entries.size {
-    if has_mode(tree, at) and can(tree, modes, [request.group], at, :reading) {
-      may_be_read(tree, request.papers, at)
+    may_pass = tree.inode_at(at).kind == :folder and is_on_way(tree, plan.outcomes, at)
+    if has_mode(tree, at) {
+      not can(tree, plan.modes, [group], at, :writing)
+        and (may_be_read(tree, plan.outcomes, at)
+          or not can(tree, plan.modes, [group], at, :reading))
+        and (may_pass or not can(tree, plan.modes, [group], at, :executing))
     }
   }
+}
+
+// A step changes nothing that can be seen outside the tree, and keeps the first two octal digits:
+// the set-ID and sticky bits, and the owner's.
+pub spec fn stays_in_bounds(tree: Tree, step: Step) -> Bool {
+  inode = tree.inodes.get(step.inode) else return false
+  not has_outside_links(tree, step.inode)
+    and not inode.is_mounted
+    and inode.kind != :symlink
+    and step.from.bits() / 0o100 == inode.mode.bits() / 0o100
+    and step.to.bits() / 0o100 == inode.mode.bits() / 0o100
 }
 
 // Each paper that isn't refused can be read by every member, whatever other groups they're in.
@@ -86,13 +112,19 @@ pub proof fn parent_leads_to(tree: Tree, at: Int, paper: Int) {
 }
 
 // Taking bits away gives nobody anything, since which class applies doesn't depend on the bits.
-pub proof fn less_is_harmless(tree: Tree, request: Request, modes: [Mode], planned: [Mode]) {
-  require is_harmless(tree, request, planned)
+pub proof fn less_is_harmless(
+  tree: Tree,
+  request: Request,
+  outcomes: [Outcome],
+  modes: [Mode],
+  planned: [Mode],
+) {
+  require is_harmless(tree, request, outcomes, planned)
   require are_within(modes, tree.modes()) or are_within(modes, planned)
-  claim is_harmless(tree, request, modes)
+  claim is_harmless(tree, request, outcomes, modes)
 
   prove every at in 0..tree.entries.size {
-    every groups: List<Int> { is_harmless_to(tree, request, modes, groups, at) }
+    every groups: List<Int> { is_harmless_to(tree, request, outcomes, modes, groups, at) }
   } by {
     // While opening, they get no further than under the plan. While tightening, than before.
     if are_within(modes, planned) {

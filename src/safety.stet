@@ -3,12 +3,12 @@
 import ./access
 import ./arrivals
 import ./modes { Mode, no_rights }
-import ./planner { Plan, Request }
-import ./restraints { has_outside_links }
+import ./planner { Outcome, Plan, Request }
 import ./rules {
-  is_harmless, is_harmless_to, keeps_promises, leads_to, may_be_read, shares_only_papers,
+  is_harmless, is_harmless_to, is_on_way, keeps_promises, may_be_read, shares_only_papers,
+  stays_in_bounds,
 }
-import ./steps { Steps }
+import ./steps { Step, Steps }
 import ./trees { Tree, top }
 
 pub type Approved { pub readonly steps: Steps }
@@ -20,105 +20,130 @@ pub fn approve(tree: Tree, request: Request, plan: Plan) -> Approved? {
   // Wherever the run stops, nobody has gained what they shouldn't.
   claim if result is some(approved) {
     every count in 0..=approved.steps.count() {
-      is_harmless(tree, request, approved.steps.stopped_after(tree.modes(), count))
+      is_harmless(tree, request, plan.outcomes, approved.steps.stopped_after(tree.modes(), count))
     }
   }
 
   // If it runs to its end, the group reads just what it should.
   claim if result is some(approved) {
     approved.steps.stopped_after(tree.modes(), approved.steps.count()) == plan.modes
-      and shares_only_papers(tree, request, plan.modes)
+      and shares_only_papers(tree, request.group, plan)
       and keeps_promises(tree, request.group, plan)
   }
 
   claim if result is some(approved) {
     every step in approved.steps.tightenings + approved.steps.openings {
-      not has_outside_links(tree, step.inode)
+      stays_in_bounds(tree, step)
     }
   }
 
-  shareable = shareable_entries(tree, request.papers)
-  if not check_harmless(tree, request, shareable, plan.modes) { return none }
-  if not check_only_papers(tree, request, shareable, plan.modes) { return none }
+  // Each listed paper is either shared or refused, and nothing else is shared.
+  claim if result is not none {
+    plan.outcomes.map(outcome => outcome.paper) == request.papers
+  }
+
+  if plan.outcomes.map(outcome => outcome.paper) != request.papers { return none }
+
+  on_way = entries_on_way(tree, plan.outcomes)
+  shareable = shareable_entries(tree, plan.outcomes, on_way)
+  if not check_harmless(tree, request, plan, shareable) { return none }
+  if not check_only_papers(tree, request.group, plan, on_way, shareable) { return none }
   if not check_promises(tree, request.group, plan) { return none }
-  if not check_outside_links(tree, plan.modes) { return none }
 
   found = steps.between(tree.modes(), plan.modes)
+  if not check_bounds(tree, found.tightenings) or not check_bounds(tree, found.openings) {
+    return none
+  }
+
   prove every count in 0..=found.count() {
-    is_harmless(tree, request, found.stopped_after(tree.modes(), count))
+    is_harmless(tree, request, plan.outcomes, found.stopped_after(tree.modes(), count))
   } by {
-    rules.less_is_harmless(tree, request, found.stopped_after(tree.modes(), count), plan.modes)
+    rules.less_is_harmless(
+      tree,
+      request,
+      plan.outcomes,
+      found.stopped_after(tree.modes(), count),
+      plan.modes,
+    )
   }
 
   Approved { steps: found }
 }
 
-fn shareable_entries(tree: Tree, papers: [Size]) -> List<Bool> {
-  claim result.size == tree.entries.size
-  claim every at in 0..result.size {
-    if result[at] { may_be_read(tree, papers, at) }
+fn shareable_entries(tree: Tree, outcomes: [Outcome], on_way: [Bool]) -> List<Bool> {
+  require on_way.size == tree.entries.size
+  proved require every at in 0..on_way.size {
+    if on_way[at] { is_on_way(tree, outcomes, at) }
   }
 
-  var is_listed = List.filled(tree.inodes.size, false)
-  for paper in papers {
-    invariant every inode in 0..is_listed.size {
-      if is_listed[inode] {
-        any listed in papers { tree.entries.get(listed)?.inode == inode }
+  claim result.size == tree.entries.size
+  claim every at in 0..result.size {
+    if result[at] { may_be_read(tree, outcomes, at) }
+  }
+
+  var is_shared = List.filled(tree.inodes.size, false)
+  for outcome in outcomes {
+    invariant every inode in 0..is_shared.size {
+      if is_shared[inode] {
+        any other in outcomes {
+          other.obstacle is none and tree.entries.get(other.paper)?.inode == inode
+        }
       }
     }
 
-    is_listed[tree.entries[paper].inode] = true
+    if outcome.obstacle is none { is_shared[tree.entries[outcome.paper].inode] = true }
   }
 
-  is_visible = visible_names(tree, papers)
   var hides_name = List.filled(tree.entries.size, false)
   for child in 1..tree.entries.size {
-    invariant every done in 1..child { is_visible[done] or hides_name[tree.entries[done].parent] }
+    invariant every done in 1..child { on_way[done] or hides_name[tree.entries[done].parent] }
 
-    if not is_visible[child] { hides_name[tree.entries[child].parent] = true }
+    if not on_way[child] { hides_name[tree.entries[child].parent] = true }
   }
 
   List.filled_by(tree.entries.size, at => {
     if tree.inode_at(at).kind is :folder {
       not hides_name[at]
     } else {
-      is_listed[tree.entries[at].inode]
+      is_shared[tree.entries[at].inode]
     }
   })
 }
 
-fn visible_names(tree: Tree, papers: [Size]) -> List<Bool> {
+fn entries_on_way(tree: Tree, outcomes: [Outcome]) -> List<Bool> {
   claim result.size == tree.entries.size
   claim every at in 0..result.size {
-    if result[at] {
-      any paper in papers { leads_to(tree, at, paper) }
-    }
+    if result[at] { is_on_way(tree, outcomes, at) }
   }
 
-  var is_visible = List.filled(tree.entries.size, false)
-  for paper in papers {
-    var here = paper
-    while here != top and not is_visible[here] {
-      is_visible[here] = true
-      proof rules.parent_leads_to(tree, here, paper)
+  var on_way = List.filled(tree.entries.size, false)
+  for outcome in outcomes {
+    if outcome.obstacle is not none { continue }
+    var here = outcome.paper
+    while not on_way[here] {
+      invariant rules.leads_to(tree, here, outcome.paper)
+
+      on_way[here] = true
+      if here == top { break }
+      proof rules.parent_leads_to(tree, here, outcome.paper)
       here = tree.entries[here].parent
     }
   }
 
-  is_visible
+  on_way
 }
 
-fn check_harmless(tree: Tree, request: Request, shareable: [Bool], modes: [Mode]) -> Bool {
-  require modes.size == tree.inodes.size, shareable.size == tree.entries.size
+fn check_harmless(tree: Tree, request: Request, plan: Plan, shareable: [Bool]) -> Bool {
+  require plan.modes.size == tree.inodes.size, shareable.size == tree.entries.size
   proved require every at in 0..shareable.size {
-    if shareable[at] { may_be_read(tree, request.papers, at) }
+    if shareable[at] { may_be_read(tree, plan.outcomes, at) }
   }
 
-  claim if result { is_harmless(tree, request, modes) }
+  claim if result { is_harmless(tree, request, plan.outcomes, plan.modes) }
 
-  for at, here in arrivals.at_each_entry(tree, modes, request.group) {
+  for at, here in arrivals.at_each_entry(tree, plan.modes, request.group) {
     inode = tree.inode_at(at)
-    mode = modes[tree.entries[at].inode]
+    mode = plan.modes[tree.entries[at].inode]
     if inode.kind is :symlink { continue }
     if here.gaining(inode, mode, :writing) != :nobody { return false }
     if here.gaining(inode, mode, :reading) == :nobody { continue }
@@ -132,18 +157,35 @@ fn check_harmless(tree: Tree, request: Request, shareable: [Bool], modes: [Mode]
   true
 }
 
-fn check_only_papers(tree: Tree, request: Request, shareable: [Bool], modes: [Mode]) -> Bool {
-  require modes.size == tree.inodes.size, shareable.size == tree.entries.size
+fn check_only_papers(
+  tree: Tree,
+  group: Int,
+  plan: Plan,
+  on_way: [Bool],
+  shareable: [Bool],
+) -> Bool {
+  require plan.modes.size == tree.inodes.size
+  require on_way.size == tree.entries.size, shareable.size == tree.entries.size
+  proved require every at in 0..on_way.size {
+    if on_way[at] { is_on_way(tree, plan.outcomes, at) }
+  }
+
   proved require every at in 0..shareable.size {
-    if shareable[at] { may_be_read(tree, request.papers, at) }
+    if shareable[at] { may_be_read(tree, plan.outcomes, at) }
   }
 
-  claim if result { shares_only_papers(tree, request, modes) }
+  claim if result { shares_only_papers(tree, group, plan) }
 
-  readable = access.readable_by(tree, modes, request.group)
-  every at in 0..readable.size {
-    shareable[at] or not readable[at] or tree.inode_at(at).kind is :symlink
+  for at, is_reached in access.reached_by(tree, plan.modes, group) {
+    inode = tree.inode_at(at)
+    if not is_reached or inode.kind is :symlink { continue }
+    rights = plan.modes[tree.entries[at].inode].rights_of(inode.group == group)
+    if rights.can_write { return false }
+    if rights.can_read and not shareable[at] { return false }
+    if rights.can_execute and not (inode.kind is :folder and on_way[at]) { return false }
   }
+
+  true
 }
 
 fn check_promises(tree: Tree, group: Int, plan: Plan) -> Bool {
@@ -154,18 +196,18 @@ fn check_promises(tree: Tree, group: Int, plan: Plan) -> Bool {
   plan.outcomes.all(outcome => outcome.obstacle is not none or readable[outcome.paper])
 }
 
-fn check_outside_links(tree: Tree, modes: [Mode]) -> Bool {
-  require modes.size == tree.inodes.size
+fn check_bounds(tree: Tree, all_steps: [Step]) -> Bool {
   claim if result {
-    every inode in 0..modes.size {
-      modes[inode] == tree.inodes[inode].mode or not has_outside_links(tree, inode)
-    }
+    every step in all_steps { stays_in_bounds(tree, step) }
   }
 
   names = tree.name_counts()
-  every inode in 0..modes.size {
-    modes[inode] == tree.inodes[inode].mode
-      or tree.inodes[inode].kind is :folder
-      or tree.inodes[inode].links <= names[inode]
-  }
+  all_steps.all(step => {
+    inode = tree.inodes[step.inode]
+    (inode.kind is :folder or inode.links <= names[step.inode])
+      and not inode.is_mounted
+      and inode.kind is not :symlink
+      and step.from.upper == inode.mode.upper
+      and step.to.upper == inode.mode.upper
+  })
 }
