@@ -6,45 +6,45 @@ import unix
 import ./access
 import ./modes { Mode }
 import ./planner
-import ./proposals { Proposal }
 import ./rechecks { Way, is_as_expected }
 import ./report
+import ./safety { Approved }
 import ./scan
 import ./steps { Step }
 import ./trees { Inode, Tree, top }
 
-// Takes the proposal's steps, and prints each once it's taken. It stops at the first that fails.
-pub fn carry_out(top_folder: io.Folder, proposal: Proposal) {
+// Takes the steps, and prints each once it's taken. It stops at the first that fails.
+pub fn carry_out(top_folder: io.Folder, approved: Approved) {
   claim before open_up(_, _) { tighten returned _ and sync returned _ }
 
-  tighten(top_folder, proposal)
+  tighten(top_folder, approved)
 
   // After a power cut, the disk mustn't hold an opening without the tightenings. Those may be from
   // an earlier run that was killed, so this is needed even if there were none in this one.
   sync(top_folder)
-  open_up(top_folder, proposal)
+  open_up(top_folder, approved)
 }
 
-fn tighten(top_folder: io.Folder, proposal: Proposal) {
-  steps = proposal.approved.steps
-  take_steps(top_folder, proposal.tree, steps.tightenings)
+fn tighten(top_folder: io.Folder, approved: Approved) {
+  steps = approved.steps
+  take_steps(top_folder, approved.tree, steps.tightenings)
   if steps.tightenings.is_empty() or steps.openings.is_empty() { return }
 
   // That may have taken a while, and the openings are only safe in the tree that was planned for.
-  var expected = copy proposal.tree.inodes
+  var expected = copy approved.tree.inodes
   for step in steps.tightenings { expected[step.inode].mode = step.to }
   found = scan.read_tree(top_folder)
-  if found.entries != proposal.tree.entries or found.inodes != expected {
+  if found.entries != approved.tree.entries or found.inodes != expected {
     fail error.other("the tree changed while it was being tightened")
   }
 }
 
-fn open_up(top_folder: io.Folder, proposal: Proposal) {
-  tree = proposal.tree
-  steps = proposal.approved.steps
+fn open_up(top_folder: io.Folder, approved: Approved) {
+  tree = approved.tree
+  steps = approved.steps
   if steps.openings.is_empty() { return }
 
-  way = Way(tree, planner.shared_papers(proposal.outcomes))
+  way = Way(tree, planner.shared_papers(approved.plan.outcomes))
   var modes = tree.modes()
   for step in steps.tightenings { modes[step.inode] = step.to }
   for step in steps.openings {

@@ -8,17 +8,17 @@ import ./sketches { sketch, staff }
 with Fs, Disk, FileInfo, FileControl = FakeDisk.new(), Stdout = FakeStdout.new()
 with Exec, Scripts = FakeExec.new(), Net = FakeStreams.new()
 
-fn propose(paths: List<Text>, operator: Account = Account { user: 0 }) -> Proposal {
+fn propose(paths: List<Text>, operator: Account = Account { user: 0 }) -> Approved {
   job = Job { group: staff, paths, allows_others: false, operator }
-  proposals.make(io.Folder.open_to_read("tree"), job)
+  proposals.make(io.Folder.open_to_read("tree"), job).approved
 }
 
-fn apply(proposal: Proposal) { carry_out(io.Folder.open_to_edit("tree"), proposal) }
+fn apply(approved: Approved) { carry_out(io.Folder.open_to_edit("tree"), approved) }
 
 fn share(paths: List<Text>, operator: Account) { apply(propose(paths, operator)) }
 
-fn why_it_stops(proposal: Proposal) -> Text {
-  apply(proposal) catch e { return "{e}" }
+fn why_it_stops(approved: Approved) -> Text {
+  apply(approved) catch e { return "{e}" }
   "it doesn't"
 }
 
@@ -73,24 +73,24 @@ test "a file that has changed in any way since the scan is left alone" {
   (line, list) = each(("a 0600 staff", "a b"), ("a 0640 staff", "b"), ("a 0640 staff special", "b"))
   tree = sketch("./ 0710 staff\n{line}\nb 0640 staff\nhidden 0600 staff")
   machines.create(tree)
-  proposal = propose(list.words().map(word => "{word}"))
+  approved = propose(list.words().map(word => "{word}"))
   meddle(each(Meddling.all), tree.inodes[1].mode.bits())
   before = modes_now(tree)
-  expect why_it_stops(proposal) == `"a" has changed since it was examined`
+  expect why_it_stops(approved) == `"a" has changed since it was examined`
   expect modes_now(tree) == before
 }
 
 test "nothing is opened if a name comes or goes before the tightening ends, wherever it is" {
   tree = sketch("./ 0700 staff\na 0600 staff\nshut/ 0750 staff\nshut/old 0600 staff")
   machines.create(tree)
-  proposal = propose(["a"])
+  approved = propose(["a"])
   match each("add", "remove", "rename") {
     "add" => io.save("tree/shut/new", "text")
     "remove" => io.remove("tree/shut/old")
     else => io.rename("tree/shut/old", "tree/shut/new")
   }
 
-  expect why_it_stops(proposal) == "the tree changed while it was being tightened"
+  expect why_it_stops(approved) == "the tree changed while it was being tightened"
   expect modes_now(sketch("./ 0700 staff\na 0600 staff")) == "0700 0600"
 }
 
@@ -112,40 +112,40 @@ test "a folder stays shut if it would expose a file that was saved after the sca
   tree = sketch("{top_line}\nd/ 0700 council\nd/e/ 0750 staff\nd/e/a 0600 staff")
   machines.create(tree)
   Exec.register("/usr/bin/id", Script { steps: [:stdout("100\n")] })
-  proposal = propose(["d/e/a"])
+  approved = propose(["d/e/a"])
   save_draft("tree/d/e/draft")
-  expect why_it_stops(proposal) == `"d/e" has changed since it was examined`
+  expect why_it_stops(approved) == `"d/e" has changed since it was examined`
   expect modes_now(tree) == stopped_at
 }
 
 test "a folder stays shut if a neighbor that needed no step has changed since the scan" {
   tree = sketch("./ 0700 staff\na 0600 staff\nb 0640 staff")
   machines.create(tree)
-  proposal = propose(["b"])
+  approved = propose(["b"])
   meddle(each(Meddling.all), 0o600)
-  expect why_it_stops(proposal) == `"a" has changed since it was examined`
+  expect why_it_stops(approved) == `"a" has changed since it was examined`
   expect modes_now(tree).starts_with("0700")
 }
 
 test "a folder stays shut if it or a neighbor has been given an ACL since the scan" {
   tree = sketch("./ 0770 council\nb 0660 council\nc/ 0770 council\npaper 0640 staff")
   machines.create(tree)
-  proposal = propose(["paper"])
+  approved = propose(["paper"])
 
   // This disk has no ACLs, so the test answers for it. The entries are asked about in their order.
   at = each(0..3)
   for _ in 0..at { FileInfo.get_attribute.answer_next(:failed(:missing)) }
   FileInfo.get_attribute.answer_next(:ok([2, 0, 0, 0, 8, 0, 7, 0, u8(staff), 0, 0, 0]))
-  expect why_it_stops(proposal) == "\"{tree.path(at)}\" has changed since it was examined"
+  expect why_it_stops(approved) == "\"{tree.path(at)}\" has changed since it was examined"
   expect modes_now(tree) == "0770 0660 0770 0640"
 }
 
 test "work behind a closed folder doesn't stop the opening" {
   tree = sketch("./ 0770 council\na 0600 staff\ncases/ 0770 council")
   machines.create(tree)
-  proposal = propose(["a"])
+  approved = propose(["a"])
   save_draft("tree/cases/draft")
-  apply(proposal)
+  apply(approved)
   expect modes_now(tree) == "0771 0640 0770"
 }
 
@@ -161,9 +161,9 @@ test "a file is left alone if one of its names has been moved out of the tree si
   (mode, list) = each(("0600", "a"), ("0640", "b"))
   tree = "./ 0710 staff\na {mode} staff links=2\nb 0640 staff\nshut/ 0700 staff"
   machines.create(sketch("{tree}\nshut/alias = a"))
-  proposal = propose(["b", list])
+  approved = propose(["b", list])
   io.rename("tree/shut/alias", "outside/alias")
   if each(true, false) { io.save("tree/shut/alias", "another file") }
-  expect why_it_stops(proposal) == `"shut/alias" has changed since it was examined`
+  expect why_it_stops(approved) == `"shut/alias" has changed since it was examined`
   expect modes_now(sketch(tree)) == "0710 {mode} 0640 0700"
 }

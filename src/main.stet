@@ -69,7 +69,7 @@ fn plan(top_path: Path, job: Job) -> u8 {
   closed_above = approach.closed_folder(top_path, job.group)
   steps = proposal.approved.steps
   for step in steps.tightenings + steps.openings {
-    io.write_stdout(report.step(proposal.tree, step))
+    io.write_stdout(report.step(proposal.approved.tree, step))
   }
 
   conclude(proposal, closed_above)
@@ -86,7 +86,7 @@ fn apply(top_path: Path, job: Job) -> u8 {
   proposal = proposals.make(top_folder, job)
   closed_above = approach.closed_folder(top_path, job.group)
   {
-    changes.carry_out(top_folder, proposal)
+    changes.carry_out(top_folder, proposal.approved)
     conclude(proposal, closed_above)
   } catch e {
     io.report(stopped_partway, "open-only: stopped partway, and can be run again: {e}")
@@ -95,7 +95,7 @@ fn apply(top_path: Path, job: Job) -> u8 {
 
 fn conclude(proposal: Proposal, closed_above: Text?) -> u8 {
   io.write_stdout(report.findings(proposal) + report.closed_above(closed_above))
-  is_blocked = closed_above is not none and not proposal.outcomes.is_empty()
+  is_blocked = closed_above is not none and not proposal.approved.plan.outcomes.is_empty()
   if proposal.meets_every_request() and not is_blocked { all_met } else { some_refused }
 }
 

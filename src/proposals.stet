@@ -3,23 +3,32 @@ import error
 import io
 import ./accounts
 import ./papers { BadLine }
-import ./planner { Outcome, Request }
+import ./planner { Request }
 import ./restraints { Account, Restraint }
 import ./safety { Approved }
 import ./scan
-import ./trees { Tree }
 
 pub data Job { group: Int, paths: List<Text>, allows_others: Bool, operator: Account }
 
 pub data Proposal {
-  tree: Tree,
   restraints: List<Restraint?>,  // one for each inode
   bad_lines: List<BadLine>,
-  outcomes: List<Outcome>,
   approved: Approved,
 }
 
 pub fn make(top_folder: io.Folder, job: Job) -> Proposal {
+  // What's approved is for the tree that was scanned, and for what the operator asked.
+  claim if succeeds {
+    request = result.approved.request
+    request.group == job.group
+      and request.allows_others == job.allows_others
+      and last scan.read_tree returned scanned
+      and identical(scanned, result.approved.tree)
+      and last papers.find(paths: job.paths) returned found
+      and found.entries == request.papers
+      and found.bad_lines == result.bad_lines
+  }
+
   tree = scan.read_tree(top_folder)
   listed = papers.find(tree, job.paths)
   request = Request {
@@ -35,15 +44,9 @@ pub fn make(top_folder: io.Folder, job: Job) -> Proposal {
   }
 
   approved = safety.approve(tree, request, plan) else panic("the plan breaks a rule")
-  Proposal {
-    tree,
-    restraints: restrained,
-    bad_lines: listed.bad_lines,
-    outcomes: plan.outcomes,
-    approved,
-  }
+  Proposal { restraints: restrained, bad_lines: listed.bad_lines, approved }
 }
 
 pub fn Proposal.meets_every_request(self) -> Bool {
-  @bad_lines.is_empty() and @outcomes.all(outcome => outcome.obstacle is none)
+  @bad_lines.is_empty() and @approved.plan.outcomes.all(outcome => outcome.obstacle is none)
 }

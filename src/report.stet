@@ -53,7 +53,7 @@ pub fn step(tree: Tree, change: Step) -> Text {
 
 // Names the files that have links outside the tree, and says what came of each line of the list.
 pub fn findings(proposal: Proposal) -> Text {
-  tree = proposal.tree
+  tree = proposal.approved.tree
   var text = ""
   for at, entry in tree.entries {
     if proposal.restraints[entry.inode] == :outside_links {
@@ -66,7 +66,7 @@ pub fn findings(proposal: Proposal) -> Text {
     }
   }
 
-  for outcome in proposal.outcomes {
+  for outcome in proposal.approved.plan.outcomes {
     paper = name(tree, outcome.paper)
     text.add(match outcome.obstacle {
       none => line("shared", paper)

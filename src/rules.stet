@@ -71,7 +71,8 @@ pub spec fn is_harmless_to(
 // pass the folders on the way to it.
 pub spec fn shares_only_papers(tree: Tree, group: Int, plan: Plan) -> Bool {
   every at in 0..tree.entries.size {
-    may_pass = tree.inode_at(at).kind == :folder and is_on_way(tree, plan.outcomes, at)
+    is_folder = tree.inodes.get(tree.entries[at].inode)?.kind == :folder
+    may_pass = is_folder and is_on_way(tree, plan.outcomes, at)
     if has_mode(tree, at) {
       not can(tree, plan.modes, [group], at, :writing)
         and (may_be_read(tree, plan.outcomes, at)

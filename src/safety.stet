@@ -11,35 +11,30 @@ import ./rules {
 import ./steps { Step, Steps }
 import ./trees { Tree, top }
 
-pub type Approved { pub readonly steps: Steps }
+// The steps are kept with the tree and the plan that they were checked for.
+pub type Approved {
+  pub readonly tree: Tree,
+  pub readonly request: Request,
+  pub readonly plan: Plan,
+  pub readonly steps: Steps,
+}
+  // Wherever the run stops, nobody has gained what they shouldn't.
+  claim every count in 0..=@steps.count() {
+    is_harmless(@tree, @request, @plan.outcomes, @steps.stopped_after(@tree.modes(), count))
+  }
+  // If it runs to its end, the group reads just what it should.
+  claim @steps.stopped_after(@tree.modes(), @steps.count()) == @plan.modes
+  claim shares_only_papers(@tree, @request.group, @plan)
+  claim keeps_promises(@tree, @request.group, @plan)
+  // Each listed paper is either shared or refused, and nothing else is shared.
+  claim @plan.outcomes.map(outcome => outcome.paper) == @request.papers
+  claim every step in @steps.tightenings + @steps.openings { stays_in_bounds(@tree, step) }
 
 // Returns the steps that carry out the plan, or none if it would break a rule.
-pub fn approve(tree: Tree, request: Request, plan: Plan) -> Approved? {
+pub fn approve(take tree: Tree, take request: Request, take plan: Plan) -> Approved? {
   require plan.modes.size == tree.inodes.size
-
-  // Wherever the run stops, nobody has gained what they shouldn't.
   claim if result is some(approved) {
-    every count in 0..=approved.steps.count() {
-      is_harmless(tree, request, plan.outcomes, approved.steps.stopped_after(tree.modes(), count))
-    }
-  }
-
-  // If it runs to its end, the group reads just what it should.
-  claim if result is some(approved) {
-    approved.steps.stopped_after(tree.modes(), approved.steps.count()) == plan.modes
-      and shares_only_papers(tree, request.group, plan)
-      and keeps_promises(tree, request.group, plan)
-  }
-
-  claim if result is some(approved) {
-    every step in approved.steps.tightenings + approved.steps.openings {
-      stays_in_bounds(tree, step)
-    }
-  }
-
-  // Each listed paper is either shared or refused, and nothing else is shared.
-  claim if result is not none {
-    plan.outcomes.map(outcome => outcome.paper) == request.papers
+    identical((approved.tree, approved.request, approved.plan), (old tree, old request, old plan))
   }
 
   if plan.outcomes.map(outcome => outcome.paper) != request.papers { return none }
@@ -67,7 +62,7 @@ pub fn approve(tree: Tree, request: Request, plan: Plan) -> Approved? {
     )
   }
 
-  Approved { steps: found }
+  Approved { tree, request, plan, steps: found }
 }
 
 fn shareable_entries(tree: Tree, outcomes: [Outcome], on_way: [Bool]) -> List<Bool> {
