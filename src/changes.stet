@@ -2,7 +2,7 @@
 import error
 import file_details { Opened }
 import io
-import unix
+import unix { Metadata }
 import ./access
 import ./modes { Mode }
 import ./planner
@@ -16,6 +16,27 @@ import ./trees { Inode, Tree, top }
 // Takes the steps, and prints each once it's taken. It stops at the first that fails.
 pub fn carry_out(top_folder: io.Folder, approved: Approved) {
   claim before open_up(_, _) { tighten returned _ and sync returned _ }
+
+  // The steps are taken in their order, with none left out, and none after one that failed.
+  claim before take_step(tree: tree, step: step) {
+    identical(tree, approved.tree)
+      and step == approved.steps.nth(take_step.calls.size)
+      and take_step never failed
+      and take_back never called
+  }
+
+  claim if succeeds {
+    take_step.calls.size == approved.steps.count()
+      and take_step never failed
+      and take_back never called
+  }
+
+  // Only the latest step is taken back, which leads to modes that were approved too.
+  claim before take_back(tree: tree, step: step) {
+    identical(tree, approved.tree)
+      and step == approved.steps.nth(take_step.calls.size - 1)
+      and take_back never called
+  }
 
   tighten(top_folder, approved)
 
@@ -70,7 +91,7 @@ fn let_in(top_folder: io.Folder, tree: Tree, way: Way, edit modes: [Mode], step:
     io.write_stdout(report.step(tree, step))
     way.confirm(top_folder, at, modes)
   } catch e {
-    take_step(top_folder, tree, step.undone())
+    take_back(top_folder, tree, step)
     sync(top_folder)
     io.write_stdout(report.step(tree, step.undone()))
     fail e
@@ -108,6 +129,38 @@ fn take_steps(top_folder: io.Folder, tree: Tree, steps: [Step]) {
 }
 
 fn take_step(top_folder: io.Folder, tree: Tree, step: Step) {
+  claim before file_details.set_metadata(mode: mode) {
+    mode == step.to.bits() and was_just_seen(tree, step.inode, step.from)
+  }
+
+  claim if succeeds { file_details.set_metadata returned _ }
+
+  change(top_folder, tree, step)
+}
+
+fn take_back(top_folder: io.Folder, tree: Tree, step: Step) {
+  claim before file_details.set_metadata(mode: mode) {
+    mode == step.from.bits() and was_just_seen(tree, step.inode, step.to)
+  }
+
+  change(top_folder, tree, step.undone())
+}
+
+// Whether the latest look at an open file, or at a name, found this inode as it was scanned.
+spec fn was_just_seen(tree: Tree, inode: Int, mode: Mode) -> Bool {
+  (last file_details.metadata_of returned opened and describes(opened, tree, inode, mode))
+    or (last file_details.metadata_in returned some(named) and describes(named, tree, inode, mode))
+}
+
+spec fn describes(metadata: Metadata, tree: Tree, inode: Int, mode: Mode) -> Bool {
+  scanned = tree.inodes.get(inode) else return false
+  (metadata.device, metadata.inode) == (scanned.identity.device, scanned.identity.number)
+    and (metadata.mode, metadata.user, metadata.group)
+      == (mode.bits(), scanned.owner, scanned.group)
+    and (scanned.kind == :folder or metadata.links == scanned.links)
+}
+
+fn change(top_folder: io.Folder, tree: Tree, step: Step) {
   rechecks.confirm_other_names(top_folder, tree, step.inode)
   path = tree.path_of_inode(step.inode)
   expected = tree.inodes[step.inode]

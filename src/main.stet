@@ -50,6 +50,11 @@ claim before file_details.set_metadata(
   modified is none and accessed is none and user is none and group is none
 }
 
+// A mode is only ever set for an approved step. The claims in src/changes.stet say which, and when.
+claim never uses file_details.set_metadata except [changes.take_step, changes.take_back]
+claim never uses changes.take_step except [changes.carry_out]
+claim never uses changes.take_back except [changes.carry_out]
+
 const all_met: u8 = 0
 const some_refused: u8 = 1
 const could_not_start: u8 = 2

@@ -11,6 +11,8 @@ pub data Steps { tightenings: List<Step>, openings: List<Step> }
 
 pub fn Steps.count(self) -> Int { @tightenings.size + @openings.size }
 
+pub spec fn Steps.nth(self, at: Int) -> Step? { (@tightenings + @openings).get(at) }
+
 // The modes once these steps have been taken.
 pub spec fn applied(before: [Mode], steps: [Step]) -> [Mode] {
   claim result.size == before.size
