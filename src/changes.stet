@@ -15,7 +15,12 @@ import ./trees { Inode, Tree, top }
 
 // Takes the steps, and prints each once it's taken. It stops at the first that fails.
 pub fn carry_out(top_folder: io.Folder, approved: Approved) {
+  // There's a sync between the last tightening and the first opening.
   claim before open_up(_, _) { tighten returned _ and sync returned _ }
+  claim before sync(_) { take_step.calls.size >= approved.steps.tightenings.size }
+  claim before take_step {
+    take_step.calls.size < approved.steps.tightenings.size or sync returned _
+  }
 
   // The steps are taken in their order, with none left out, and none after one that failed.
   claim before take_step(tree: tree, step: step) {
@@ -61,6 +66,13 @@ fn tighten(top_folder: io.Folder, approved: Approved) {
 }
 
 fn open_up(top_folder: io.Folder, approved: Approved) {
+  claim if succeeds { take_step.calls.size == approved.steps.openings.size }
+  claim before take_step(step: step) {
+    last may_let_someone_in(step: step) returned false
+      or (last Way.confirm(at: at) returned _
+        and approved.tree.entries.get(at)?.inode == step.inode)
+  }
+
   tree = approved.tree
   steps = approved.steps
   if steps.openings.is_empty() { return }
@@ -68,7 +80,9 @@ fn open_up(top_folder: io.Folder, approved: Approved) {
   way = Way(tree, planner.shared_papers(approved.plan.outcomes))
   var modes = tree.modes()
   for step in steps.tightenings { modes[step.inode] = step.to }
-  for step in steps.openings {
+  for done, step in steps.openings {
+    invariant take_step.calls.size == done
+
     if may_let_someone_in(tree, modes, step) {
       let_in(top_folder, tree, way, edit modes, step)
     } else {
@@ -83,6 +97,11 @@ fn open_up(top_folder: io.Folder, approved: Approved) {
 // Opens a folder if all that it leads to is as planned. Linux can't look and open in one call, so
 // this looks once more afterward, and shuts the folder again unless all is still well.
 fn let_in(top_folder: io.Folder, tree: Tree, way: Way, edit modes: [Mode], step: Step) {
+  claim after take_step returned _ {
+    take_back called
+      or any Way.confirm(at: at) returned _ { tree.entries.get(at)?.inode == step.inode }
+  }
+
   at = tree.first_name(step.inode)
   way.confirm(top_folder, at, modes)
   take_step(top_folder, tree, step)
@@ -161,6 +180,16 @@ spec fn describes(metadata: Metadata, tree: Tree, inode: Int, mode: Mode) -> Boo
 }
 
 fn change(top_folder: io.Folder, tree: Tree, step: Step) {
+  // What's changed is the open file, or the name, that was last looked at.
+  claim before file_details.set_metadata<io.File>(file, path) {
+    path == "" and last file_details.metadata_of<io.File>(file) returned _
+  }
+
+  claim before file_details.set_metadata<io.Folder>(folder, path) {
+    (path == "" and last file_details.metadata_of<io.Folder>(folder) returned _)
+      or last file_details.metadata_in(folder, path) returned _
+  }
+
   rechecks.confirm_other_names(top_folder, tree, step.inode)
   path = tree.path_of_inode(step.inode)
   expected = tree.inodes[step.inode]

@@ -81,6 +81,13 @@ fn plan(top_path: Path, job: Job) -> u8 {
 }
 
 fn apply(top_path: Path, job: Job) -> u8 {
+  // An error that's passed on has changed nothing, and a run that didn't finish says so.
+  claim if fails { changes.carry_out never called }
+  claim if succeeds { result == stopped_partway or changes.carry_out returned _ }
+  claim before changes.carry_out(approved: approved) {
+    last proposals.make(job: job) returned made and identical(made.approved, approved)
+  }
+
   top_folder = io.Folder.open_to_edit(top_path)
 
   // One run's opening is only safe if no other run is opening what this one has tightened.

@@ -34,6 +34,8 @@ pub type Tree {
 }
   claim @entries.size > 0
   claim every entry in @entries { entry.inode < @inodes.size }
+  claim @first_names.size == @inodes.size
+  claim every inode, at in @first_names { @entries.get(at)?.inode == inode }
   // A folder comes before what's in it, so one pass can carry a fact down or up the tree.
   claim every at in 1..@entries.size { @entries[at].parent < at }
 
