@@ -35,6 +35,8 @@
 - Papers are refused if the way to them would let someone get to an unlisted file or a folder that
   they own, since an owner can change any mode. An owner whom the system doesn't know counts as a
   member of just the group.
+- The owner of a folder on the way may be outside the group. Without `--allow-others` they gain
+  nothing either. The one exception is that anyone may get to a shared paper that they own.
 - A paper or a folder on the way that has an ACL is refused. A neighbor's ACL is shut off, by
   clearing its group's bits, if it names the group or if anyone new can get to it.
 - Symbolic links in the tree are never followed, and mounts in it are never entered.

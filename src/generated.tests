@@ -105,6 +105,7 @@ fn expect_rules_kept(case: Case) {
     expect inode.kind != :symlink and (case.operator.user is 0 or case.operator.user == inode.owner)
     now[step.inode] = step.to.bits()
     model.expect_no_harm(tree, papers, people, now)
+    if not case.request.allows_others { model.expect_outsiders_gain_nothing(tree, people, now) }
   }
 
   expect plan.outcomes.map(outcome => outcome.paper) == papers
@@ -161,4 +162,10 @@ test "the random trees have both shared and refused papers" {
   }
 
   expect shared > 200 and refused > 200
+}
+
+// Some faults need a rare tree, and so more seeds than a generated test is given.
+test "every state on the way keeps the rules, in thousands of trees" {
+  set_time_limit(120s)
+  for seed in 0..5000 { expect_rules_kept(random_case(u32(seed), is_easy: false)) }
 }

@@ -84,3 +84,15 @@ pub fn expect_no_harm(tree: Tree, papers: [Size], people: [Person], modes: [Int]
     }
   }
 }
+
+// Expects that people outside the group can read and list nothing new, but a paper that they own.
+pub fn expect_outsiders_gain_nothing(tree: Tree, people: [Person], modes: [Int]) {
+  before = original_modes(tree)
+  for person in people.filter(person => not person.groups.has(staff)) {
+    for at in 0..tree.entries.size {
+      if may(tree, modes, person, at, read_bit) and not may(tree, before, person, at, read_bit) {
+        expect tree.inode_at(at).kind == :file and tree.inode_at(at).owner == person.user
+      }
+    }
+  }
+}

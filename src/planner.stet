@@ -39,7 +39,17 @@ pub data CannotCloseTop { restraint: Restraint }
 
 // `restraints` has one for each inode.
 pub fn plan(tree: Tree, request: Request, restraints: [Restraint?]) -> Plan {
-  planner = Planner { tree, request, restraints, arrivals: arrivals_if_opened(tree, request.group) }
+  var planner = Planner {
+    tree,
+    request,
+    restraints,
+    arrivals: arrivals_if_opened(tree, request.group),
+  }
+
+  for at in 0..tree.entries.size {
+    if planner.could_show_outside_owner(at) { planner.arrivals[at].only_members = false }
+  }
+
   (verdicts, obstacles) = planner.settle()
   if verdicts[top] is not :share(_) and planner.closing_restraint(top) is some(restraint) {
     fail CannotCloseTop { restraint }
@@ -189,22 +199,51 @@ fn Planner.neighbor_obstacle(self, at: Size, is_paper: Bool) -> Obstacle? {
 // Whether opening the folders above the entry would let its owner get to it for the first time.
 fn Planner.lets_owner_in(self, at: Size) -> Bool {
   inode = @tree.inode_at(at)
-  if inode.owner == root_user or inode.kind is :symlink { return false }
+  inode.owner != root_user and inode.kind is not :symlink and @passage(inode.owner, at) is :let_in
+}
 
-  groups = @request.owners.get(inode.owner) else [@request.group]
+// The group's own folder keeps out everyone else, except its owner. Returns whether that's someone
+// outside the group who would come to read this entry, if it were open to all who get to it.
+fn Planner.could_show_outside_owner(self, at: Size) -> Bool {
+  if not @arrivals[at].only_members { return false }
+  var gate = @tree.entries[at].parent
+  while @tree.inode_at(gate).group != @request.group { gate = @tree.entries[gate].parent }
+
+  user = @tree.inode_at(gate).owner
+  inode = @tree.inode_at(at)
+  if user == root_user or user == inode.owner { return false }
+  groups = @groups_of(user)
+  if groups.has(@request.group) { return false }
+
+  match @passage(user, at) {
+    :kept_out => false
+    :let_in => true
+    :as_before => not inode.mode.rights_of(groups.has(inode.group)).can_read
+  }
+}
+
+fn Planner.groups_of(self, user: Int) -> List<Int> {
+  @request.owners.get(user) else [@request.group]
+}
+
+type Passage = kept_out | let_in | as_before
+
+// Returns whether the user would get to the entry if the folders above it were opened.
+fn Planner.passage(self, user: Int, at: Size) -> Passage {
+  groups = @groups_of(user)
   var here = at, was_kept_out = false
   while here != top {
     here = @tree.entries[here].parent
     folder = @tree.inode_at(here)
-    if folder.owner == inode.owner { continue }
+    if folder.owner == user { continue }
 
     opened = shared_mode(folder, folder.mode, @arrivals[here], to_pass)
     is_in_group = groups.has(folder.group)
-    if not opened.rights_of(is_in_group).can_execute { return false }
+    if not opened.rights_of(is_in_group).can_execute { return :kept_out }
     if not folder.mode.rights_of(is_in_group).can_execute { was_kept_out = true }
   }
 
-  was_kept_out
+  if was_kept_out { :let_in } else { :as_before }
 }
 
 // A restraint is only in the way if the inode needs another mode.

@@ -203,3 +203,16 @@ test "a folder on the way is an obstacle if its owner is new to it" {
   expect changes("./ 0700 staff\n{inside}", "d/a") == "d/a refused at d: owner_let_in"
   expect changes("./ 0700 staff owner=7\n{inside}", "d/a") == ". 0750, d 0710"
 }
+
+test "the group's folder doesn't keep out its own owner, who may be no member" {
+  outsider: Map<Int, List<Int>> = Map.of_pairs([(7, [council])])
+  (inside, paper, expected) = each(
+    ("a 0600 council", "a", "a refused at a: other_group"),
+    ("a 0640 council", "a", ". 0750, a 0644"),
+    ("a 0600 council owner=7", "a", ". 0750, a 0644"),
+    ("d/ 0700 finance\nd/a 0644 staff", "d/a", ". 0750, d 0711, d/a 0640"),
+    ("d/ 0700 staff\nd/a 0600 council", "d/a", ". 0750, d 0750, d/a 0644"),
+  )
+  tree = sketch("./ 0700 staff owner=7\n{inside}")
+  expect summary(tree, Request { ..request_for(tree, paper), owners: outsider }) == expected
+}
