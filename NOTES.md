@@ -33,12 +33,13 @@
   folder is closed and the papers below are refused. If it's the top folder, that's an error.
 - A paper whose mode can't change is still shared if that mode is right already.
 - Papers are refused if the way to them would let someone get to an unlisted file or a folder that
-  they own, since an owner can change any mode. An owner whom the system doesn't know counts as a
+  they own, since an owner can change any mode. A user whom the system doesn't know counts as a
   member of just the group.
 - The owner of a folder on the way may be outside the group. Without `--allow-others` they gain
   nothing either. The one exception is that anyone may get to a shared paper that they own.
 - A paper or a folder on the way that has an ACL is refused. A neighbor's ACL is shut off, by
-  clearing its group's bits, if it names the group or if anyone new can get to it.
+  clearing its group's bits, if anyone new can get to it, or if it names the group, or a member who
+  isn't in the file's own group.
 - Symbolic links in the tree are never followed, and mounts in it are never entered.
 - If a folder above the tree keeps the group out, the tree is still made ready.
 - An empty list closes the tree to the group. A list that has a NUL is split at NULs, as from

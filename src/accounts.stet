@@ -23,14 +23,21 @@ pub fn operator() -> Account {
   Account { user: Process.user(), groups: groups + [Process.group()] }
 }
 
-// Returns the groups of each user who owns something in the tree, if the system knows that user.
-pub fn groups_of_owners(tree: Tree) -> Map<Int, List<Int>> {
-  var owners = Set<Int>(), found = Map<Int, List<Int>>()
+// Returns the groups of each user who owns something in the tree or is named by an ACL there, if
+// the system knows that user.
+pub fn groups_of_users(tree: Tree) -> Map<Int, List<Int>> {
+  var users = Set<Int>()
   for inode in tree.inodes {
-    if inode.owner == root_user or not owners.add(inode.owner) { continue }
-    answer = exec.run("/usr/bin/id -G {inode.owner}", timeout: lookup_timeout)
+    _ = users.add(inode.owner)
+    if inode.acl is some(acl) { users.extend(acl.named_users) }
+  }
+
+  var found = Map<Int, List<Int>>()
+  for user in users {
+    if user == root_user { continue }
+    answer = exec.run("/usr/bin/id -G {user}", timeout: lookup_timeout)
     line = answer.output_if_ok() else continue
-    found[inode.owner] = line.words().map(word => {
+    found[user] = line.words().map(word => {
       parse_id(word) else fail error.other("id's answer is malformed")
     })
   }

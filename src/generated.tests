@@ -1,6 +1,7 @@
 // Plans for random trees, and judges each state on the way by the model.
 import random
-import ./model { Person, read_bit }
+import ./acls { Acl }
+import ./model { FullAcl, Person, read_bit, write_bit }
 import ./modes { Mode }
 import ./planner { Plan, Request }
 import ./restraints { Account }
@@ -9,7 +10,8 @@ import ./sketches { council, finance, staff }
 import ./steps { Step }
 import ./trees { Inode, Kind, Tree }
 
-data Case { tree: Tree, request: Request, operator: Account }
+// `acls` is by inode, and has what the program doesn't read or couldn't.
+data Case { tree: Tree, request: Request, operator: Account, acls: Map<Size, FullAcl> = Map() }
 
 fn pick<T: Copy>(edit rng: random.Rng, choices: [T]) -> T { copy choices[rng.below(choices.size)] }
 
@@ -61,8 +63,48 @@ fn random_case(seed: u32, is_easy: Bool) -> Case {
   }
 
   user = if is_easy { 0 } else { pick(edit rng, [0, 0, 7]) }
-  request = Request { group: staff, papers, allows_others: rng.below(4) == 0, owners }
+  request = Request { group: staff, papers, allows_others: rng.below(4) == 0, user_groups: owners }
   Case { tree, request, operator: Account { user, groups: owners.get(user) else [] } }
+}
+
+fn random_acl(edit rng: random.Rng) -> FullAcl {
+  users = [7, 8, model.stranger].filter(_ => rng.below(3) == 0)
+  groups = [staff, council, finance].filter(_ => rng.below(3) == 0)
+  FullAcl {
+    own_group_bits: rng.below(8),
+    users: users.map(user => (user, rng.below(8))),
+    groups: groups.map(group => (group, rng.below(8))),
+  }
+}
+
+// Returns a hard case that also has ACLs, mount points and what couldn't be examined.
+fn odd_case(seed: u32) -> Case {
+  var case = random_case(seed, is_easy: false), rng = random.new(~seed)
+  var inodes = copy case.tree.inodes
+  for number, edit inode in inodes {
+    if inode.kind is :symlink { continue }
+
+    // The scan finds nothing in a folder that it doesn't enter, and no other name for a mount.
+    at = case.tree.first_name(number)
+    if not case.tree.entries.any(entry => entry.parent == at) and rng.below(6) == 0 {
+      inode.is_examined = false
+      inode.is_mounted = inode.links == 1 and rng.below(2) == 0
+    }
+
+    if rng.below(6) == 0 {
+      acl = random_acl(edit rng)
+      if inode.is_examined {
+        inode.acl = Acl {
+          named_groups: acl.groups.map(entry => entry.0),
+          named_users: acl.users.map(entry => entry.0),
+        }
+      }
+
+      case.acls[number] = acl
+    }
+  }
+
+  Case { ..case, tree: with_inodes(case.tree, inodes) }
 }
 
 // Returns none if there's no plan. A plan has to be approved.
@@ -77,15 +119,19 @@ fn plan_and_steps(case: Case) -> (Plan, List<Step>)? {
 }
 
 fn with_modes(tree: Tree, modes: [Int]) -> Tree {
-  var changed = Tree.new(Inode { ..tree.inodes[0], mode: Mode.of(modes[0]) })
+  with_inodes(tree, List.filled_by(modes.size, at => Inode {
+    ..tree.inodes[at],
+    mode: Mode.of(modes[at]),
+  }))
+}
+
+fn with_inodes(tree: Tree, inodes: [Inode]) -> Tree {
+  var changed = Tree.new(inodes[0])
   for entry in tree.entries[1..] {
     _ = if entry.inode < changed.inodes.size {
       changed.add_link(entry.parent, entry.name, entry.inode)
     } else {
-      changed.add(entry.parent, entry.name, Inode {
-        ..tree.inodes[entry.inode],
-        mode: Mode.of(modes[entry.inode]),
-      })
+      changed.add(entry.parent, entry.name, inodes[entry.inode])
     }
   }
 
@@ -95,13 +141,15 @@ fn with_modes(tree: Tree, modes: [Int]) -> Tree {
 fn expect_rules_kept(case: Case) {
   (plan, all_steps) = plan_and_steps(case) else return
   (tree, papers) = (case.tree, case.request.papers)
-  people = model.everyone(case.request.owners)
+  people = model.everyone(case.request.user_groups)
+    .map(person => model.under_acls(person, tree, case.acls))
   before = model.original_modes(tree)
   var now = copy before
   for step in all_steps {
     inode = tree.inodes[step.inode]
     expect step.from.bits() == now[step.inode] and step.to.bits() / 64 == now[step.inode] / 64
     expect inode.links <= tree.entries.count(entry => entry.inode == step.inode)
+    expect not inode.is_mounted
     expect inode.kind != :symlink and (case.operator.user is 0 or case.operator.user == inode.owner)
     now[step.inode] = step.to.bits()
     model.expect_no_harm(tree, papers, people, now)
@@ -115,15 +163,21 @@ fn expect_rules_kept(case: Case) {
     }
   }
 
-  member = Person { user: model.stranger, groups: [staff] }
+  member = model.under_acls(Person { user: model.stranger, groups: [staff] }, tree, case.acls)
   granted = plan.outcomes.filter(outcome => outcome.obstacle is none).map(outcome => outcome.paper)
   for at in 0..tree.entries.size {
     expect model.may_be_shown(tree, granted, at) or not model.may(tree, now, member, at, read_bit)
+    expect not model.may(tree, now, member, at, write_bit)
   }
 }
 
 test "every state on the way keeps the rules" (seed: u32) {
   expect_rules_kept(random_case(seed, is_easy: false))
+}
+
+test "ACLs, mount points and what couldn't be examined break no rule" (seed: u32) {
+  expect_rules_kept(odd_case(seed))
+  expect_same_steps_on_resuming(odd_case(seed))
 }
 
 test "in a tree of root's and the group's, every request is met" (seed: u32) {
@@ -164,8 +218,29 @@ test "the random trees have both shared and refused papers" {
   expect shared > 200 and refused > 200
 }
 
+test "the odd trees have papers that are shared beside an ACL, and each kind of refusal" {
+  var shared = 0, causes = List<planner.Cause>()
+  for seed in 0..2000 {
+    case = odd_case(u32(seed))
+    (plan, _) = plan_and_steps(case) else continue
+    if case.acls.size > 0 {
+      shared += plan.outcomes.count(outcome => outcome.obstacle is none)
+    }
+
+    causes += plan.outcomes.filter_map(outcome => outcome.obstacle?.cause)
+  }
+
+  expect shared > 100
+  for cause in [planner.Cause.has_acl, :unexamined, :cannot_close(:mounted)] {
+    expect causes.count(found => found == cause) > 10
+  }
+}
+
 // Some faults need a rare tree, and so more seeds than a generated test is given.
 test "every state on the way keeps the rules, in thousands of trees" {
   set_time_limit(120s)
-  for seed in 0..5000 { expect_rules_kept(random_case(u32(seed), is_easy: false)) }
+  for seed in 0..5000 {
+    expect_rules_kept(random_case(u32(seed), is_easy: false))
+    expect_rules_kept(odd_case(u32(seed)))
+  }
 }

@@ -38,7 +38,7 @@ claim never uses files except [
   io.Folder.sync_tree,
   FileControl.sync_filesystem,
   accounts.group_id,
-  accounts.groups_of_owners,
+  accounts.groups_of_users,
 ]
 
 claim before file_details.set_metadata(
@@ -68,7 +68,7 @@ fn show(top_path: Path, group: Int) -> u8 {
 }
 
 fn plan(top_path: Path, job: Job) -> u8 {
-  claim never uses files except [files.read, accounts.groups_of_owners]
+  claim never uses files except [files.read, accounts.groups_of_users]
 
   proposal = proposals.make(io.Folder.open_to_read(top_path), job)
   closed_above = approach.closed_folder(top_path, job.group)

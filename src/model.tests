@@ -1,9 +1,33 @@
-// A slow and plain model of who can do what, written from SPEC.md and path_resolution(7). It works
-// on octal modes, and shares no code with the program's own reasoning.
+// A slow and plain model of who can do what, written from SPEC.md, path_resolution(7) and acl(5).
+// It works on octal modes, and shares no code with the program's own reasoning.
 import ./sketches { council, finance, staff }
 import ./trees { Tree }
 
-pub data Person { user: Int, groups: List<Int> }
+pub data Person {
+  user: Int,
+  groups: List<Int>,
+  // for each inode whose ACL has entries for them, what those give
+  acl_bits: Map<Size, Int> = Map(),
+}
+
+// The entries of an ACL that the mode doesn't show. Each has an ID and an octal digit.
+pub data FullAcl { own_group_bits: Int, users: List<(Int, Int)>, groups: List<(Int, Int)> }
+
+// An entry for the user decides alone. Otherwise, those for their groups add up.
+pub fn under_acls(person: Person, tree: Tree, acls: Map<Size, FullAcl>) -> Person {
+  var acl_bits = Map<Size, Int>()
+  for inode, acl in acls {
+    for (group, bits) in acl.groups + [(tree.inodes[inode].group, acl.own_group_bits)] {
+      if person.groups.has(group) { acl_bits.get_or_insert(inode, 0) |= bits }
+    }
+
+    for (user, bits) in acl.users {
+      if user == person.user { acl_bits[inode] = bits }
+    }
+  }
+
+  Person { ..person, acl_bits }
+}
 
 pub const read_bit = 4
 pub const write_bit = 2
@@ -30,8 +54,18 @@ pub fn everyone(owners: Map<Int, List<Int>>) -> List<Person> {
 // An owner can give themselves any right.
 fn has_bit(tree: Tree, modes: [Int], person: Person, at: Size, bit: Int) -> Bool {
   inode = tree.inode_at(at)
-  shift = if person.groups.has(inode.group) { 3 } else { 0 }
-  inode.owner == person.user or ((modes[tree.entries[at].inode] >> shift) & bit) != 0
+  if inode.owner == person.user { return true }
+
+  mode = modes[tree.entries[at].inode]
+  group_bits = (mode >> 3) & 7
+
+  // The group's bits cap an ACL's entries. If they're all clear, Linux doesn't read the ACL.
+  if group_bits != 0 and person.acl_bits.get(tree.entries[at].inode) is some(given) {
+    return (given & group_bits & bit) != 0
+  }
+
+  bits = if person.groups.has(inode.group) { group_bits } else { mode }
+  (bits & bit) != 0
 }
 
 fn reaches(tree: Tree, modes: [Int], person: Person, at: Size) -> Bool {
@@ -76,6 +110,11 @@ pub fn expect_no_harm(tree: Tree, papers: [Size], people: [Person], modes: [Int]
     for at in 0..tree.entries.size {
       if may(tree, modes, person, at, read_bit) and not may(tree, before, person, at, read_bit) {
         expect may_be_shown(tree, papers, at)
+      }
+
+      // Anything at all could be in a folder that wasn't looked into.
+      if not tree.inode_at(at).is_examined and may(tree, modes, person, at, pass_bit) {
+        expect may(tree, before, person, at, pass_bit)
       }
 
       if may(tree, modes, person, at, write_bit) and not may(tree, before, person, at, write_bit) {

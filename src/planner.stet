@@ -9,8 +9,9 @@ pub data Request {
   group: Int,
   papers: List<Size>,           // the listed entries
   allows_others: Bool = false,  // whether people outside the group may come to read the papers
-  // each owner's groups. One who's unknown counts as a member.
-  owners: Map<Int, List<Int>> = Map(),
+  // the groups of each owner, and of each user whom an ACL names. One who's unknown counts as a
+  // member.
+  user_groups: Map<Int, List<Int>> = Map(),
 }
 
 pub type Cause =
@@ -99,20 +100,27 @@ fn shared_mode(inode: Inode, mode: Mode, here: Arrivals, rights: Rights) -> Mode
 
 // Returns `mode` changed to give nothing to members or newcomers. Another group keeps its bits if
 // none of its people is new here.
-fn closed_mode(inode: Inode, mode: Mode, here: Arrivals) -> Mode {
+fn Planner.closed_mode(self, inode: Inode, mode: Mode, here: Arrivals) -> Mode {
   if inode.kind is :symlink { return mode }  // Linux ignores its mode.
 
   is_exposed =
-    inode.group == here.group or here.exposes_group_bits(inode) or exposes_acl(inode, here)
+    inode.group == here.group or here.exposes_group_bits(inode) or @exposes_acl(inode, here)
   Mode { ..mode, group: if is_exposed { no_rights } else { mode.group }, others: no_rights }
 }
 
-// Whether an ACL could give rights to the group or to a newcomer. Clearing the group's bits ends
-// those.
-fn exposes_acl(inode: Inode, here: Arrivals) -> Bool {
+// Whether an ACL could give rights to the group, a member or a newcomer. Clearing the group's bits
+// ends those.
+fn Planner.exposes_acl(self, inode: Inode, here: Arrivals) -> Bool {
   if not inode.is_examined { return true }
   acl = inode.acl else return false
-  here.newcomers != :nobody or acl.named_groups.has(here.group)
+  if here.newcomers != :nobody or acl.named_groups.has(here.group) { return true }
+
+  // A member who is in the inode's own group too may keep what they had, like the rest of that
+  // group.
+  acl.named_users.any(user => {
+    groups = @groups_of(user)
+    user != root_user and groups.has(here.group) and not groups.has(inode.group)
+  })
 }
 
 // What could be done with an entry, supposing that the folders above it can be opened.
@@ -223,7 +231,7 @@ fn Planner.could_show_outside_owner(self, at: Size) -> Bool {
 }
 
 fn Planner.groups_of(self, user: Int) -> List<Int> {
-  @request.owners.get(user) else [@request.group]
+  @request.user_groups.get(user) else [@request.group]
 }
 
 type Passage = kept_out | let_in | as_before
@@ -255,7 +263,7 @@ fn Planner.sharing_restraint(self, at: Size, rights: Rights) -> Restraint? {
 
 fn Planner.closing_restraint(self, at: Size) -> Restraint? {
   inode = @tree.inode_at(at)
-  if closed_mode(inode, inode.mode, @arrivals[at]) == inode.mode { return none }
+  if @closed_mode(inode, inode.mode, @arrivals[at]) == inode.mode { return none }
   @restraints[@tree.entries[at].inode]
 }
 
@@ -298,7 +306,7 @@ fn Planner.choose_modes(self, verdicts: [Verdict], outcomes: [Outcome]) -> List<
     } else if is_granted[entry.inode] {
       mode = shared_mode(inode, mode, @arrivals[at], to_read)
     } else {
-      mode = closed_mode(inode, mode, @arrivals[at])
+      mode = @closed_mode(inode, mode, @arrivals[at])
     }
   }
 

@@ -145,9 +145,9 @@ test "an operator who isn't root plans around what they can't change" {
     """)
   operator = Account { user: 7, groups: [council] }
   owners: Map<Int, List<Int>> = Map.of_pairs([(7, [council]), (8, [council])])
-  expect summary(tree, Request { ..request_for(tree, "a theirs/c"), owners }, operator)
+  expect summary(tree, Request { ..request_for(tree, "a theirs/c"), user_groups: owners }, operator)
     == ". 0771, ours 0700, theirs/c 0640, a refused at a: cannot_share(not_ours)"
-  expect summary(tree, Request { ..request_for(tree, "ours/b"), owners }, operator)
+  expect summary(tree, Request { ..request_for(tree, "ours/b"), user_groups: owners }, operator)
     == "ours/b refused at theirs: cannot_close(not_ours)"
 }
 
@@ -186,15 +186,15 @@ test "a folder stays closed if it would let someone get to an unlisted file of t
   tree = sketch("./ 0770 council\na 0640 staff\nold 0000 council owner=7")
   request = request_for(tree, "a")
   refused = "a refused at old: owner_let_in"
-  expect summary(tree, Request { ..request, owners: Map.of_pairs([(7, [staff])]) }) == refused
+  expect summary(tree, Request { ..request, user_groups: Map.of_pairs([(7, [staff])]) }) == refused
   expect summary(tree, request) == refused
-  expect summary(tree, Request { ..request, owners: Map.of_pairs([(7, [staff, council])]) })
+  expect summary(tree, Request { ..request, user_groups: Map.of_pairs([(7, [staff, council])]) })
     == ". 0771"
 }
 
 test "an owner who is still kept out, or who only gets to a paper, is no obstacle" {
   tree = sketch("./ 0700 staff\na 0640 staff owner=8\nold 0600 staff owner=7")
-  request = Request { ..request_for(tree, "a"), owners: Map.of_pairs([(7, [council])]) }
+  request = Request { ..request_for(tree, "a"), user_groups: Map.of_pairs([(7, [council])]) }
   expect summary(tree, request) == ". 0710"
 }
 
@@ -214,5 +214,15 @@ test "the group's folder doesn't keep out its own owner, who may be no member" {
     ("d/ 0700 staff\nd/a 0600 council", "d/a", ". 0750, d 0750, d/a 0644"),
   )
   tree = sketch("./ 0700 staff owner=7\n{inside}")
-  expect summary(tree, Request { ..request_for(tree, paper), owners: outsider }) == expected
+  expect summary(tree, Request { ..request_for(tree, paper), user_groups: outsider }) == expected
+}
+
+test "a neighbor's ACL is shut off if it names a member who isn't in the file's own group" {
+  tree = sketch("./ 0771 council\na 0640 staff\nb 0660 council acl_user=7")
+  request = request_for(tree, "a")
+  expect summary(tree, request) == "b 0600"
+  expect summary(tree, Request { ..request, user_groups: Map.of_pairs([(7, [staff])]) }) == "b 0600"
+  expect summary(tree, Request { ..request, user_groups: Map.of_pairs([(7, [staff, council])]) })
+    == ""
+  expect summary(tree, Request { ..request, user_groups: Map.of_pairs([(7, [7])]) }) == ""
 }

@@ -35,7 +35,7 @@ pub fn make(top_folder: io.Folder, job: Job) -> Proposal {
     group: job.group,
     papers: listed.entries,
     allows_others: job.allows_others,
-    owners: accounts.groups_of_owners(tree),
+    user_groups: accounts.groups_of_users(tree),
   }
 
   restrained = restraints.find(tree, job.operator)

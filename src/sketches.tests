@@ -11,7 +11,7 @@ pub const finance = 60
 // Each line is a path, a mode and a group, as in "minutes/ 0750 staff". A folder's path ends in a
 // slash, and the first line is for "./". After those may come:
 // - `symlink` or `special`, for that kind of file
-// - `links=N`, `owner=N`, `acl=GROUP`, `unexamined` or `mounted`
+// - `links=N`, `owner=N`, `acl=GROUP`, `acl_user=N`, `unexamined` or `mounted`
 // The line "b = a" makes b a hard link to a.
 pub fn sketch(text: Str) -> Tree {
   lines = text.lines().map(line => line.words().list())
@@ -52,6 +52,7 @@ fn inode_of(words: [Str]) -> Inode {
       "links" => inode.links = number(value)
       "owner" => inode.owner = number(value)
       "acl" => inode.acl = Acl { named_groups: [group_named(value else "")] }
+      "acl_user" => inode.acl = Acl { named_users: [number(value)] }
       "unexamined" => inode.is_examined = false
       "mounted" => inode = Inode { ..inode, is_mounted: true, is_examined: false }
       else => inode.kind = Kind.from_name(key) else panic("an unknown word in a sketch")

@@ -2,6 +2,7 @@
 """Runs the built program on real ACLs, which the simulated disk doesn't have."""
 import errno
 import os
+import pwd
 import struct
 import subprocess
 import sys
@@ -12,12 +13,13 @@ GROUP = os.getegid()
 NO_ID = 0xFFFFFFFF
 
 
-def make_file(path, named_group=None):
+def make_file(path, named_group=None, named_user=None):
     open(path, "w").close()
     os.chmod(path, 0o640)
-    if named_group is not None:
-        # The owner, the file's group, the named group, the mask and everyone else.
-        entries = [(1, 6, NO_ID), (4, 0, NO_ID), (8, 4, named_group), (16, 4, NO_ID), (32, 0, NO_ID)]
+    if named_group is not None or named_user is not None:
+        # The owner, the file's group, the named user or group, the mask and everyone else.
+        named = (2, 4, named_user) if named_group is None else (8, 4, named_group)
+        entries = sorted([(1, 6, NO_ID), (4, 0, NO_ID), named, (16, 4, NO_ID), (32, 0, NO_ID)])
         value = struct.pack("<I", 2) + b"".join(struct.pack("<HHI", *entry) for entry in entries)
         os.setxattr(path, "system.posix_acl_access", value)
 
@@ -49,6 +51,13 @@ expect("show", GROUP, "", 0, ["unsure   a: it has an ACL", "unsure   b: it has a
 # For a group that the ACL of b names, that file is closed and the other is left as it is.
 os.chmod("tree/c", 0o644)
 expect("plan", GROUP + 2, "c", 0, ["tighten  0640 -> 0600 b", "shared   c"])
+
+# A user whom the system doesn't know counts as a member. The user "nobody" is known, and isn't one.
+make_file("tree/d", named_user=3_999_999)
+make_file("tree/e", named_user=pwd.getpwnam("nobody").pw_uid)
+expect("plan", GROUP + 2, "c", 0, ["tighten  0640 -> 0600 b", "tighten  0640 -> 0600 d", "shared   c"])
+os.remove("tree/d")
+os.remove("tree/e")
 
 expect("apply", GROUP, "a\nc", 1, [
     "tighten  0711 -> 0710 .",
