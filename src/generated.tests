@@ -1,6 +1,10 @@
 // Plans for random trees, and judges each state on the way by the model.
+import exec { Script }
 import random
+import server/scenarios { main_host, run_command }
 import ./acls { Acl }
+import ./machines
+import ./main
 import ./model { FullAcl, Person, read_bit, write_bit }
 import ./modes { Mode }
 import ./planner { Plan, Request }
@@ -243,4 +247,45 @@ test "every state on the way keeps the rules, in thousands of trees" {
     expect_rules_kept(random_case(u32(seed), is_easy: false))
     expect_rules_kept(odd_case(u32(seed)))
   }
+}
+
+// Returns the sorted paths on the lines that begin with this word.
+fn reported(output: Str, word: Str) -> List<Text> {
+  lines = output.lines().map(line => line.words().list()).filter(words => words[0] == word)
+  lines.map(words => "{words[1].trim_suffix(":")}").sorted()
+}
+
+test "apply leaves a random tree with the planned modes, and reports it truly" (seed: u32)
+    with scenarios {
+  set_time_limit(120s)
+  case = Case { ..random_case(seed, is_easy: false), operator: Account { user: 0 } }
+  (tree, request) = (case.tree, case.request)
+  (plan, _) = plan_and_steps(case) else panic("root can always plan")
+  scenarios.run(main.main, autostart: false, () => {
+    main_host().edit_disk(disk => { disk.ignores_modes = true })
+    main_host().run_function(() => machines.create(tree))
+    for user, groups in request.user_groups {
+      line = groups.map(group => "{group}").join(" ")
+      Exec.register("/usr/bin/id", Script { steps: [:stdout("{line}\n")] }, ["{user}"])
+    }
+
+    flag = if request.allows_others { "--allow-others" } else { "" }
+    list = request.papers.map(paper => tree.path(paper))
+    result = run_command("apply -g 100 {flag} tree -", input: list.join("\n"))
+    expect main_host().run_function(() => machines.modes_on_disk(tree)) == plan.modes
+
+    (shared, refused) = (reported(result.stdout, "shared"), reported(result.stdout, "refused"))
+    granted = plan.outcomes.filter(outcome => outcome.obstacle is none)
+    expect shared == granted.map(outcome => tree.path(outcome.paper)).sorted()
+    expect (shared + refused).sorted() == list.sorted()
+    expect result.exit_code == if refused.is_empty() { 0 } else { 1 }
+
+    var linked = List<Text>()
+    for at, entry in tree.entries {
+      names = tree.entries.count(other => other.inode == entry.inode)
+      if tree.inode_at(at).links > names { linked.push(tree.path(at)) }
+    }
+
+    expect reported(result.stdout, "linked") == linked.sorted()
+  })
 }
