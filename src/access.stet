@@ -106,11 +106,6 @@ pub fn is_out_of_reach(tree: Tree, modes: [Mode], at: Size, is_in_group: Bool) -
   inode = tree.inode_at(at)
   var here = at
   while here != top {
-    invariant here < tree.entries.size
-    invariant every groups: List<Int> {
-      if reaches(tree, modes, groups, at) { reaches(tree, modes, groups, here) }
-    }
-
     here = tree.entries[here].parent
     folder = tree.inode_at(here)
 

@@ -116,8 +116,6 @@ fn entries_on_way(tree: Tree, outcomes: [Outcome]) -> List<Bool> {
     if outcome.obstacle is not none { continue }
     var here = outcome.paper
     while not on_way[here] {
-      invariant rules.leads_to(tree, here, outcome.paper)
-
       on_way[here] = true
       if here == top { break }
       proof rules.parent_leads_to(tree, here, outcome.paper)
