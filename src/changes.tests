@@ -118,6 +118,17 @@ test "a folder stays shut if it would expose a file that was saved after the sca
   expect modes_now(tree) == stopped_at
 }
 
+test "a step that adds just one bit to a folder doesn't show a new file either" {
+  // The first would be made listable, and the second passable for members outside the council.
+  (mode, group) = each(("0710", "staff"), ("0754", "council"))
+  tree = sketch("./ 0750 staff\nd/ {mode} {group}\nd/a 0640 staff")
+  machines.create(tree)
+  approved = propose(["d/a"])
+  save_draft("tree/d/draft")
+  expect why_it_stops(approved) == `"d" has changed since it was examined`
+  expect modes_now(tree) == "0750 {mode} 0640" and Stdout.out.is_empty()
+}
+
 test "a folder stays shut if a neighbor that needed no step has changed since the scan" {
   tree = sketch("./ 0700 staff\na 0600 staff\nb 0640 staff")
   machines.create(tree)
