@@ -57,12 +57,22 @@ fn tighten(top_folder: io.Folder, approved: Approved) {
   if steps.tightenings.is_empty() or steps.openings.is_empty() { return }
 
   // That may have taken a while, and the openings are only safe in the tree that was planned for.
-  var expected = copy approved.tree.inodes
-  for step in steps.tightenings { expected[step.inode].mode = step.to }
   found = scan.read_tree(top_folder)
-  if found.entries != approved.tree.entries or found.inodes != expected {
+  modes = tightened_modes(approved)
+  is_same = found.entries == approved.tree.entries and found.entries.all(entry => {
+    found.inodes[entry.inode]
+      == Inode { ..approved.tree.inodes[entry.inode], mode: modes[entry.inode] }
+  })
+
+  if not is_same {
     fail error.other("the tree changed while it was being tightened")
   }
+}
+
+fn tightened_modes(approved: Approved) -> List<Mode> {
+  var modes = approved.tree.modes()
+  for step in approved.steps.tightenings { modes[step.inode] = step.to }
+  modes
 }
 
 fn open_up(top_folder: io.Folder, approved: Approved) {
@@ -78,8 +88,7 @@ fn open_up(top_folder: io.Folder, approved: Approved) {
   if steps.openings.is_empty() { return }
 
   way = Way(tree, planner.shared_papers(approved.plan.outcomes))
-  var modes = tree.modes()
-  for step in steps.tightenings { modes[step.inode] = step.to }
+  var modes = tightened_modes(approved)
   for done, step in steps.openings {
     invariant take_step.calls.size == done
 
