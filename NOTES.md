@@ -9,13 +9,18 @@
   passes `--allow-others`.
 - **What if only some requests can be met?** The others are met, and the rest are reported. A refused
   paper is closed like any neighbor, even if the group could read it before.
+- **What about a file that's saved just as its folder opens?** Modes alone can't keep rule 1 for
+  that instant. The program shuts the folder again and stops, even if the file came just afterward.
+- **What about an unlisted file that a member owns, and can get to already?** It stays theirs to
+  read and write, despite rule 5, since an owner can change any mode. That isn't reported.
 
 ## Rules that must always hold
 1. No unlisted file becomes reachable and readable by the group, even between two steps.
 2. A folder is made listable only if all its names may be seen.
 3. A file with hard links outside the tree is reported and left unchanged.
 4. After a run, the group can read each listed paper, or else the report says why not.
-5. After a run, someone who is in just the group can read no file in the tree but a listed paper.
+5. After a run, someone who is in just the group can read no file in the tree but a shared paper,
+   and can write none.
 6. Nobody gains the right to write anything, apart from a listed paper's own owner.
 7. Nothing changes but modes inside the tree, and a plan changes nothing.
 

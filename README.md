@@ -46,30 +46,52 @@ It exits with 0 if every request is met, 1 if some aren't, 2 after an error that
 
 ## What's proved, and what's tested
 
-Every plan is checked before it's shown or applied, and the program panics if the check fails. It's
-proved that a plan that passes has these properties, in the tree as it was scanned. They go by mode
-bits, and are about people who aren't root and own nothing in the tree.
+**The plan.** Every plan is checked before it's shown or applied, and the program panics if the check
+fails. It's proved that a plan that passes has these properties, in the tree as it was scanned. They
+go by mode bits, and are about people who aren't root and own nothing in the tree.
 
-- After any number of its steps, whatever groups someone is in, they can read no unlisted file that
-  they couldn't before, and can list no new folder unless each name in it is a listed one or on the
-  way to one. They can write nothing new. Without `--allow-others`, people outside the group can
-  read nothing new at all.
-- After the last step, someone in just the group can read only listed files and list only such
-  folders. Every member who can get to the tree can read each paper that the plan says is shared.
-- No step changes a file that has more links than the scan found names for.
+- Each paper that was found from the list is either shared or refused, and nothing else is shared.
+- After any number of its steps, whatever groups someone is in, they can read no file that they
+  couldn't before but a shared paper, and can list no new folder unless each name in it is a shared
+  paper or on the way to one. They can write nothing new. Without `--allow-others`, people outside
+  the group can read nothing new at all.
+- After the last step, someone in just the group can read only the shared papers, list only such
+  folders and pass only those on the way. They can write or run nothing there. Every member who can
+  get to the tree can read each shared paper.
+- No step changes the owner's bits, or the set-ID and sticky bits. None changes a file that has more
+  links than the scan found names for, or what it found to be a mount point or a symbolic link.
 
-It's also proved that `plan` writes no file, that the only change `apply` makes to a file is to set its
-mode, and that it only starts opening once the tightening and a sync have ended without an error. That
-leaves out `getent` and `id`, which it runs to look up accounts.
+**The run.** These are proved too. They leave out `getent` and `id`, which are run to look up accounts.
 
-These are only tested: scanning the tree, reading the list, taking the steps on the disk, the report,
-the rules on owners, ACLs, mounts and the folders above the tree, and that the planner finds a plan
-that passes. Random trees are judged after each step by a separate model of Linux's rule, and runs
-are killed, raced and cut off from power on a simulated disk. No test reads a file as another user.
-A tree of a million files took 30 seconds and 460 MB to apply.
+- `plan` writes no file, and the only change that `apply` makes to a file is to set its mode.
+- Each mode that's set is that of the checked plan's next step, or else takes back the latest step.
+  No step follows one that failed or was taken back. If `apply` exits with 0 or 1, it took them all.
+- A mode is only set on a file that was just seen to be the step's own, with the mode that the step
+  starts from, and the owner, group and (unless it's a folder) count of links that the scan found.
+- The disk is synced between the last tightening and the first opening.
+
+**Only tested:**
+
+- Scanning the tree, reading the list, the report's text, and that the planner finds a plan that
+  passes and doesn't refuse without need.
+- The rules on owners, ACLs and the folders above the tree.
+- Noticing what others change during a run, beyond the file that a step is for. Before and after a
+  step that lets anyone into a folder, `apply` looks at all that it leads to. It's proved to go on
+  only if the first look passes. Which steps need the looks, what a look notices, and shutting the
+  folder again are tested.
+
+Random trees with owners, hard links, ACLs and mount points are judged after each step by a separate
+model of Linux's rule, and runs are killed, raced and cut off from power on a simulated disk. No test
+reads a file as another user. A tree of a million files took 30 seconds and 460 MB to apply.
 
 ## What it can't see
 
+- **What changes in the last moment before a step.** Linux can't look and set a mode in one call. A
+  file that's saved or loosened between the look and the opening of its folder is exposed until the
+  second look finds it. The folder is then shut again, and the run exits with 3. If the run is
+  killed in between, the folder stays open until the next one. A link that's made between a file's
+  last check and its change isn't noticed in time, and nor is a swap of what has to be changed by
+  name, such as a socket. So it's best if nobody works in the tree during a run.
 - **What changes afterward.** A new file in an opened folder is as loose as its author's umask, and
   in a listable one its name shows. Use umask 077 there, and run `apply` again after changes.
 - **Other ways in:** files and folders that are open already, a bind mount of part of the tree, and
