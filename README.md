@@ -53,13 +53,14 @@ go by mode bits, and are about people who aren't root and own nothing in the tre
 - Each paper that was found from the list is either shared or refused, and nothing else is shared.
 - After any number of its steps, whatever groups someone is in, they can read no file that they
   couldn't before but a shared paper, and can list no new folder unless each name in it is a shared
-  paper or on the way to one. They can write nothing new. Without `--allow-others`, people outside
-  the group can read nothing new at all.
+  paper or on the way to one. They can write and run nothing new, and pass no new folder but those
+  on the way. Without `--allow-others`, people outside the group can read nothing new at all.
 - After the last step, someone in just the group can read only the shared papers, list only such
   folders and pass only those on the way. They can write or run nothing there. Every member who can
   get to the tree can read each shared paper.
 - No step changes the owner's bits, or the set-ID and sticky bits. None changes a file that has more
   links than the scan found names for, or what it found to be a mount point or a symbolic link.
+  None adds a right to what it found to have an ACL, or couldn't examine.
 
 **The run.** These are proved too. They leave out `getent` and `id`, which are run to look up accounts.
 

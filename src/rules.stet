@@ -21,6 +21,11 @@ pub spec fn may_be_read(tree: Tree, outcomes: [Outcome], at: Int) -> Bool {
   }
 }
 
+spec fn may_be_passed(tree: Tree, outcomes: [Outcome], at: Int) -> Bool {
+  entry = tree.entries.get(at) else return false
+  tree.inodes.get(entry.inode)?.kind == :folder and is_on_way(tree, outcomes, at)
+}
+
 pub spec fn is_on_way(tree: Tree, outcomes: [Outcome], at: Int) -> Bool {
   any outcome in outcomes {
     outcome.obstacle is none and leads_to(tree, at, outcome.paper)
@@ -46,7 +51,8 @@ spec fn gains(tree: Tree, modes: [Mode], groups: [Int], at: Int, right: Right) -
     and not can(tree, tree.modes(), groups, at, right)
 }
 
-// Whatever groups someone is in, all that they gain is to read what is reported as shared.
+// Whatever groups someone is in, all that they gain is to read what is reported as shared, and to
+// pass the folders on the way to it.
 pub spec fn is_harmless(tree: Tree, request: Request, outcomes: [Outcome], modes: [Mode]) -> Bool {
   every at in 0..tree.entries.size {
     every groups: List<Int> { is_harmless_to(tree, request, outcomes, modes, groups, at) }
@@ -65,14 +71,14 @@ pub spec fn is_harmless_to(
   may_gain = is_invited and may_be_read(tree, outcomes, at)
   not gains(tree, modes, groups, at, :writing)
     and (may_gain or not gains(tree, modes, groups, at, :reading))
+    and (may_be_passed(tree, outcomes, at) or not gains(tree, modes, groups, at, :executing))
 }
 
 // Whatever they could do before, someone in just the group can now only read what's shared, and
 // pass the folders on the way to it.
 pub spec fn shares_only_papers(tree: Tree, group: Int, plan: Plan) -> Bool {
   every at in 0..tree.entries.size {
-    is_folder = tree.inodes.get(tree.entries[at].inode)?.kind == :folder
-    may_pass = is_folder and is_on_way(tree, plan.outcomes, at)
+    may_pass = may_be_passed(tree, plan.outcomes, at)
     if has_mode(tree, at) {
       not can(tree, plan.modes, [group], at, :writing)
         and (may_be_read(tree, plan.outcomes, at)
@@ -83,7 +89,8 @@ pub spec fn shares_only_papers(tree: Tree, group: Int, plan: Plan) -> Bool {
 }
 
 // A step changes nothing that can be seen outside the tree, and keeps the first two octal digits:
-// the set-ID and sticky bits, and the owner's.
+// the set-ID and sticky bits, and the owner's. It adds no right where there may be an ACL, since
+// the other rules can't say who would get it.
 pub spec fn stays_in_bounds(tree: Tree, step: Step) -> Bool {
   inode = tree.inodes.get(step.inode) else return false
   not has_outside_links(tree, step.inode)
@@ -91,6 +98,7 @@ pub spec fn stays_in_bounds(tree: Tree, step: Step) -> Bool {
     and inode.kind != :symlink
     and step.from.bits() / 0o100 == inode.mode.bits() / 0o100
     and step.to.bits() / 0o100 == inode.mode.bits() / 0o100
+    and (step.to.is_within(step.from) or (inode.is_examined and inode.acl is none))
 }
 
 // Each paper that isn't refused can be read by every member, whatever other groups they're in.

@@ -41,7 +41,7 @@ pub fn approve(take tree: Tree, take request: Request, take plan: Plan) -> Appro
 
   on_way = entries_on_way(tree, plan.outcomes)
   shareable = shareable_entries(tree, plan.outcomes, on_way)
-  if not check_harmless(tree, request, plan, shareable) { return none }
+  if not check_harmless(tree, request, plan, on_way, shareable) { return none }
   if not check_only_papers(tree, request.group, plan, on_way, shareable) { return none }
   if not check_promises(tree, request.group, plan) { return none }
 
@@ -126,8 +126,19 @@ fn entries_on_way(tree: Tree, outcomes: [Outcome]) -> List<Bool> {
   on_way
 }
 
-fn check_harmless(tree: Tree, request: Request, plan: Plan, shareable: [Bool]) -> Bool {
-  require plan.modes.size == tree.inodes.size, shareable.size == tree.entries.size
+fn check_harmless(
+  tree: Tree,
+  request: Request,
+  plan: Plan,
+  on_way: [Bool],
+  shareable: [Bool],
+) -> Bool {
+  require plan.modes.size == tree.inodes.size
+  require on_way.size == tree.entries.size, shareable.size == tree.entries.size
+  proved require every at in 0..on_way.size {
+    if on_way[at] { is_on_way(tree, plan.outcomes, at) }
+  }
+
   proved require every at in 0..shareable.size {
     if shareable[at] { may_be_read(tree, plan.outcomes, at) }
   }
@@ -139,6 +150,8 @@ fn check_harmless(tree: Tree, request: Request, plan: Plan, shareable: [Bool]) -
     mode = plan.modes[tree.entries[at].inode]
     if inode.kind is :symlink { continue }
     if here.gaining(inode, mode, :writing) != :nobody { return false }
+    may_pass = inode.kind is :folder and on_way[at]
+    if here.gaining(inode, mode, :executing) != :nobody and not may_pass { return false }
     if here.gaining(inode, mode, :reading) == :nobody { continue }
     if not shareable[at] { return false }
 
@@ -202,5 +215,6 @@ fn check_bounds(tree: Tree, all_steps: [Step]) -> Bool {
       and inode.kind is not :symlink
       and step.from.upper == inode.mode.upper
       and step.to.upper == inode.mode.upper
+      and (step.to.is_within(step.from) or (inode.is_examined and inode.acl is none))
   })
 }

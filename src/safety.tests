@@ -31,6 +31,18 @@ test "a plan mustn't let anyone new write" {
   expect not is_approved(loose_neighbor, [0o730, 0o640, 0o600])
 }
 
+test "a plan mustn't let anyone new run a file, or pass a folder that isn't on the way" {
+  neighbor = each("b 0610 finance", "b/ 0610 finance", "b/ 0610 finance mounted")
+  expect not is_approved("./ 0700 staff\na 0640 staff\n{neighbor}", [0o710, 0o640, 0o610])
+  expect not is_approved("./ 0700 staff\na 0600 finance", [0o710, 0o654])
+}
+
+test "a plan mustn't add to the mode of what has an ACL, or may have one" {
+  word = each("acl=finance", "unexamined")
+  expect not is_approved("./ 0700 staff\na 0600 staff {word}", [0o710, 0o640])
+  expect not is_approved("./ 0700 staff {word}\na 0640 staff", [0o710, 0o640])
+}
+
 test "a plan mustn't give a paper to outsiders unless that's allowed" {
   expect not is_approved(loose_neighbor, [0o711, 0o644, 0o600])
   expect is_approved(loose_neighbor, [0o711, 0o644, 0o600], allows_others: true)
