@@ -29,14 +29,19 @@ def expect_stop(meddle):
         meddle()
         output, errors = run.stdout.read(), run.stderr.read()
     assert run.returncode == 3 and "has changed since it was examined" in errors, errors
-    assert " .\n" not in output and os.stat("tree").st_mode & 0o777 == 0o700
+    assert " .\n" not in output and mode_of("tree") == 0o700
 
 
-def give_top_an_acl():
-    # Its mask is empty, so the mode stays. Opening the folder would let in the group that it names.
-    entries = [(1, 7, NO_ID), (4, 5, NO_ID), (8, 5, GROUP + 1), (16, 0, NO_ID), (32, 0, NO_ID)]
+def mode_of(path):
+    return os.stat(path).st_mode & 0o777
+
+
+def give_acl(path):
+    """Names another group in an ACL. Its mask is the group's bits, so the mode stays as it is."""
+    mode = mode_of(path)
+    entries = [(1, mode >> 6, NO_ID), (4, 5, NO_ID), (8, 5, GROUP + 1), (16, mode >> 3 & 7, NO_ID), (32, mode & 7, NO_ID)]
     value = struct.pack("<I", 2) + b"".join(struct.pack("<HHI", *entry) for entry in entries)
-    os.setxattr("tree", "system.posix_acl_access", value)
+    os.setxattr(path, "system.posix_acl_access", value)
 
 
 enter_open_folder()
@@ -47,7 +52,12 @@ with open("list", "w") as listing:
 expect_stop(lambda: make_file("tree/draft", 0o644))
 os.remove("tree/draft")
 try:
-    expect_stop(give_top_an_acl)
+    expect_stop(lambda: give_acl("tree"))
+    os.removexattr("tree", "system.posix_acl_access")
+
+    # This paper is the last to be opened.
+    expect_stop(lambda: give_acl("tree/paper-0"))
+    assert mode_of("tree/paper-0") == 0o600
 except OSError as error:
     if error.errno != errno.EOPNOTSUPP:
         raise
