@@ -4,6 +4,7 @@ import file_details { Opened }
 import io
 import unix { Metadata }
 import ./access
+import ./acls
 import ./modes { Mode }
 import ./planner
 import ./rechecks { Way, is_as_expected }
@@ -159,6 +160,13 @@ fn take_steps(top_folder: io.Folder, tree: Tree, steps: [Step]) {
 fn take_step(top_folder: io.Folder, tree: Tree, step: Step) {
   claim before file_details.set_metadata(mode: mode) {
     mode == step.to.bits() and was_just_seen(tree, step.inode, step.from)
+  }
+
+  // A right is only added to a file that was just seen to have no ACL, or that can't be asked.
+  claim before file_details.set_metadata {
+    step.to.is_within(step.from)
+      or tree.inodes.get(step.inode)?.is_examined == false
+      or last acls.of returned none
   }
 
   claim if succeeds { file_details.set_metadata returned _ }
