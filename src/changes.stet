@@ -4,7 +4,7 @@ import file_details { Opened }
 import io
 import unix { Metadata }
 import ./access
-import ./acls
+import ./acls { Acl }
 import ./modes { Mode }
 import ./planner
 import ./rechecks { Way, is_as_expected }
@@ -211,13 +211,15 @@ fn change(top_folder: io.Folder, tree: Tree, step: Step) {
   path = tree.path_of_inode(step.inode)
   expected = tree.inodes[step.inode]
   outcome = if step.inode == top {
-    change_open(top_folder, expected, step)
+    change_open(top_folder, acls.of(top_folder.handle, top_folder.name), expected, step)
   } else if not expected.is_examined {
     top_folder.with_parent(path, (parent, name) => change_named(parent, name, expected, step))
   } else if expected.kind is :folder {
-    change_open(top_folder.subfolder(path), expected, step)
+    folder = top_folder.subfolder(path)
+    change_open(folder, acls.of(folder.handle, folder.name), expected, step)
   } else {
-    change_open(top_folder.open(path), expected, step)
+    file = top_folder.open(path)
+    change_open(file, acls.of(file.handle, file.name), expected, step)
   }
 
   match outcome {
@@ -231,7 +233,9 @@ fn change(top_folder: io.Folder, tree: Tree, step: Step) {
 type Outcome = done | stale | ignored
 
 // The check and the change are made on one open file, so swapping its name can't redirect them.
-fn change_open(file: any Opened, expected: Inode, step: Step) -> Outcome {
+fn change_open(file: any Opened, acl: Acl?, expected: Inode, step: Step) -> Outcome {
+  // An ACL can be added with no change to the mode. It mustn't keep a folder from being shut again.
+  if acl is not none and not step.to.is_within(step.from) { return :stale }
   if not is_as_expected(file_details.metadata_of(file), expected, step.from) { return :stale }
   file_details.set_metadata(file, mode: step.to.bits())
   if file_details.metadata_of(file).mode == step.to.bits() { :done } else { :ignored }

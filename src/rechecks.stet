@@ -1,7 +1,7 @@
 // Looks at the disk again, since a plan is only safe in the tree that it was made for.
 //
-// This is much quicker than a scan. It opens few files, and only enters the folders on the way to
-// the shared papers. Every other folder is closed to newcomers, so what's in it doesn't matter.
+// Unlike a scan, this only enters the folders on the way to the shared papers. Every other folder
+// is closed to newcomers, so what's in it doesn't matter.
 import error
 import file_details
 import io
@@ -38,8 +38,7 @@ pub fn confirm_other_names(top_folder: io.Folder, tree: Tree, inode: Size) {
 // The part of a tree that a plan opens.
 pub type Way {
   tree: read Tree,
-  is_on_way: List<Bool>,  // for each entry, whether it's a shared paper or a folder above one
-  contents: Map<Size, List<Size>>,  // the entries in each of those folders, sorted by name
+  contents: Map<Size, List<Size>>,  // the entries in each folder above a paper, sorted by name
 }
 
 pub fn Way.new(tree: Tree, papers: [Size]) -> Way {
@@ -54,7 +53,7 @@ pub fn Way.new(tree: Tree, papers: [Size]) -> Way {
     if at != top and is_on_way[entry.parent] { contents.get_or_insert(entry.parent, []).push(at) }
   }
 
-  Way { tree, is_on_way, contents }
+  Way { tree, contents }
 }
 
 // Fails unless all that the folder at `at` leads to is as it was scanned, and has these modes.
@@ -103,8 +102,8 @@ fn Way.is_unchanged(self, parent: io.Folder, at: Size, mode: Mode) -> Bool {
   metadata = file_details.metadata_in(parent, name) else return false
   if not is_as_expected(metadata, inode, mode) { return false }
 
-  // A neighbor that keeps its group's bits can get an ACL with no change to its mode.
-  if @is_on_way[at] or mode.group == no_rights or not inode.is_examined { return true }
+  // An ACL can be added with no change to the mode. `compare` reads that of a folder on the way.
+  if @contents.has(at) or mode.group == no_rights or not inode.is_examined { return true }
   if inode.kind is :folder {
     acls.of(parent.subfolder(name).handle, parent.name_of(name)) == inode.acl
   } else {
