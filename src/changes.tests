@@ -168,6 +168,38 @@ test "a folder is shut again if the run can't go on to look at it" {
   expect modes_now(tree) == "0700 0640"
 }
 
+// Notes the top folder's mode at each line, since it stays that way until the line has been read.
+type SlowReader { top_modes: List<Int> = [] }
+
+SlowReader is Stdout {
+  fn write(edit self, _data: [u8]) { panic("the steps aren't buffered") }
+  fn flush(edit self) -> Stdout.flush { :done }
+
+  fn write_unbuffered(edit self, _data: [u8], _more_ms: Int) -> Stdout.write_unbuffered {
+    metadata = file_details.metadata("tree", follow: false) catch _ { none }
+    @top_modes.push(metadata?.mode else panic("it's gone"))
+    :done
+  }
+}
+
+test "a folder that has to be shut again doesn't wait for the output to be read" {
+  machines.create(sketch("./ 0700 staff\na 0640 staff"))
+  approved = propose(["a"])
+
+  // The top is given an ACL once the first look and the step have asked about it and the paper.
+  for _ in 0..3 { FileInfo.get_attribute.answer_next(:failed(:missing)) }
+  for _ in 0..2 {
+    FileInfo.get_attribute.answer_next(:ok([2, 0, 0, 0, 8, 0, 7, 0, 60, 0, 0, 0]))
+  }
+
+  var reader = SlowReader {}
+  with Stdout = edit reader {
+    expect why_it_stops(approved) == `"." has changed since it was examined`
+  }
+
+  expect reader.top_modes == [0o700, 0o700]
+}
+
 test "a file is left alone if one of its names has been moved out of the tree since the scan" {
   (mode, list) = each(("0600", "a"), ("0640", "b"))
   tree = "./ 0710 staff\na {mode} staff links=2\nb 0640 staff\nshut/ 0700 staff"
