@@ -112,6 +112,11 @@ fn let_in(top_folder: io.Folder, tree: Tree, way: Way, edit modes: [Mode], step:
       or any Way.confirm(at: at) returned _ { tree.entries.get(at)?.inode == step.inode }
   }
 
+  // Printing can wait for as long as nobody reads, so the folder's fate is settled first.
+  claim before io.write_stdout {
+    after take_step returned _ { take_back called or Way.confirm returned _ }
+  }
+
   at = tree.first_name(step.inode)
   way.confirm(top_folder, at, modes)
   take_step(top_folder, tree, step)
