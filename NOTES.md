@@ -56,4 +56,5 @@
   stops before it opens anything.
 - Before a step lets anyone into a folder, `apply` looks again at all that it leads to, and stops if
   any of that has changed. What's behind a closed folder doesn't count. It looks once more just after
-  the step, and takes the step back if it finds a change or can't finish that look.
+  the step, and takes the step back if it finds a change, or can't finish that look or print the
+  step. It prints the step only after that look.

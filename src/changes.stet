@@ -122,11 +122,12 @@ fn let_in(top_folder: io.Folder, tree: Tree, way: Way, edit modes: [Mode], step:
   take_step(top_folder, tree, step)
   modes[step.inode] = step.to
   {
-    io.write_stdout(report.step(tree, step))
     way.confirm(top_folder, at, modes)
+    io.write_stdout(report.step(tree, step))
   } catch e {
     take_back(top_folder, tree, step)
     sync(top_folder)
+    io.write_stdout(report.step(tree, step))
     io.write_stdout(report.step(tree, step.undone()))
     fail e
   }

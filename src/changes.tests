@@ -160,7 +160,7 @@ test "work behind a closed folder doesn't stop the opening" {
   expect modes_now(tree) == "0771 0640 0770"
 }
 
-test "a folder is shut again if the run can't go on to look at it" {
+test "a folder is shut again if its step can't be printed" {
   tree = sketch("./ 0700 staff\na 0640 staff")
   machines.create(tree)
   Stdout.write_unbuffered.answer_next(:failed(:closed))
