@@ -101,6 +101,10 @@ test "a paper with a link outside the tree is shared only if its mode can stay" 
   expect changes("./ 0700 staff\na 0644 staff links=2", "a") == ". 0750"
 }
 
+test "another group's paper stays shared when a backup links to it" {
+  expect changes("./ 0750 staff\na 0644 council links=2\nb 0640 staff", "a b") == ""
+}
+
 test "a loose neighbor with a link outside the tree keeps its folder closed" {
   tree = """
     ./ 0700 staff
