@@ -211,6 +211,20 @@ fn expect_same_steps_on_resuming(case: Case) {
   }
 }
 
+// Refusing everything would keep all of the other rules.
+test "a finished tree needs no change if its papers are then linked from outside" (seed: u32) {
+  case = random_case(seed, is_easy: false)
+  (plan, _) = plan_and_steps(case) else return
+  shared = planner.shared_papers(plan.outcomes)
+  var inodes = copy case.tree.inodes
+  for number, edit inode in inodes { inode.mode = plan.modes[number] }
+  for paper in shared { inodes[case.tree.entries[paper].inode].links += 1 }
+
+  (later, later_steps) =
+    plan_and_steps(Case { ..case, tree: with_inodes(case.tree, inodes) }) else panic("no plan")
+  expect planner.shared_papers(later.outcomes) == shared and later_steps.is_empty()
+}
+
 test "the random trees have both shared and refused papers" {
   var shared = 0, refused = 0
   for seed in 0..500 {
