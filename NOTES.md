@@ -37,6 +37,7 @@
   change, or if the change would clear its set-group-ID bit. If such a file is a loose neighbor, its
   folder is closed and the papers below are refused. If it's the top folder, that's an error.
 - A paper whose mode can't change is still shared if that mode is right already.
+- A paper that belongs to another group, and has several names in the tree, needs `--allow-others`.
 - Papers are refused if the way to them would let someone get to an unlisted file or a folder that
   they own, since an owner can change any mode. A user whom the system doesn't know counts as a
   member of just the group.

@@ -272,7 +272,9 @@ fn Planner.stays_in_group(self, at: Size, rights: Rights) -> Bool {
   inode = @tree.inode_at(at)
   here = @arrivals[at]
   if inode.group == @request.group or @request.allows_others { return true }
-  if inode.kind is :file and inode.links > 1 { return false }  // Others may get to another name.
+
+  // Others may get to another name. A link outside the tree is no risk, as the mode then stays.
+  if not @tree.other_names_of(@tree.entries[at].inode).is_empty() { return false }
 
   is_open_already = shared_mode(inode, inode.mode, here, rights).is_within(inode.mode)
   here.only_members or (here.newcomers == :nobody and is_open_already)

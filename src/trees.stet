@@ -98,7 +98,7 @@ pub fn Tree.path(self, at: Size) -> Text {
 
 pub fn Tree.first_name(self, inode: Size) -> Size { @first_names[inode] }
 
-pub fn Tree.other_names_of(self, inode: Size) -> List<Size> { @other_names.get(inode) else [] }
+pub fn Tree.other_names_of(self, inode: Size) -> [Size] { @other_names.get(inode) else [] }
 
 // Returns one of the inode's paths.
 pub fn Tree.path_of_inode(self, inode: Size) -> Text { @path(@first_names[inode]) }
