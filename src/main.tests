@@ -131,6 +131,19 @@ test "a list that can't be read isn't taken for an empty one" with scenarios {
   })
 }
 
+test "a list in UTF-16 is an error, and not a list of single letters" with scenarios {
+  tree = "./ 0700 staff\n1 0600 staff\nt1 0600 staff"
+  with_tree(tree, () => {
+    write_file("list", [u8(0xff), 0xfe, 't', 0, '1', 0, '\r', 0, '\n', 0])
+    result = run_command("apply -g 100 tree list")
+    expect modes_now(tree) == "0700 0600 0600"
+    expect result == CommandResult {
+      exit_code: 2,
+      stderr: "open-only: the list is in UTF-16 or UTF-32, so save it as UTF-8\n",
+    }
+  })
+}
+
 test "apply takes the plan's steps, and has none to take the next time" with scenarios {
   with_tree(council_tree, () => {
     write_file("list", "minutes/march.txt\n")
