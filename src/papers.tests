@@ -18,6 +18,29 @@ test "a list has a path on each line, or after each NUL" {
   expect parse([0x4d, 0xe4]).map(path => system.raw_name_bytes(path)) == [[0x4d, 0xe4]]
 }
 
+// Returns a list as an editor would save it: with a byte-order mark, and so many bytes to a letter.
+fn saved(paths: [Text], width: Size, is_big_endian: Bool) -> List<u8> {
+  text = "\u{feff}" + paths.join("\r\n")
+  if width == 1 { return copy text.bytes }
+  text.char_list().flat_map(char => {
+    low_first = List.filled_by(width, at => u8.wrap(Int(char) >> (8 * at)))
+    if is_big_endian { low_first.reversed() } else { low_first }
+  })
+}
+
+test "in any encoding, a list gives the paths that were written, or else an error" (
+  numbers: List<u16>,
+) {
+  paths = numbers.map(number => "März/{number}")
+  (width, is_big_endian) = (each(1, 2, 4), each(true, false))
+  found = parse(saved(paths, width, is_big_endian)) catch _ {
+    expect width > 1
+    return
+  }
+
+  expect found == paths
+}
+
 test "a paper is found once, however it's spelled" {
   tree = sketch(sample)
   expect find(tree, ["d/a", "./d//a", "a", "d/./a"])
