@@ -50,7 +50,7 @@
 - If a folder above the tree keeps the group out, the tree is still made ready.
 - An empty list closes the tree to the group. A list that has a NUL is split at NULs, as from
   `find -print0`. Otherwise empty lines, carriage returns at the ends of lines and a byte-order mark
-  are ignored.
+  are ignored. A list that begins with the mark of UTF-16 or UTF-32 is an error.
 - In the output, a backslash, a control character or a byte that isn't UTF-8 is written as `\xNN`.
 - `apply` takes an flock on the top folder, and gives up at once if that's held.
 - If anything in the tree is added, removed or given other rights during the tightening, `apply`

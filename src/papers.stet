@@ -1,4 +1,5 @@
 // The list of papers: which entries of the tree its lines name.
+import error
 import system
 import ./trees { Tree, top }
 
@@ -20,6 +21,11 @@ pub data Papers { entries: List<Size> = [], bad_lines: List<BadLine> = [] }
 // Splits a list at NULs, which no name can hold, or at newlines if it has none. Empty lines are
 // left out, and so are the byte-order mark and carriage returns of a list that was made on Windows.
 pub fn parse(list: [u8]) -> List<Text> {
+  // These encodings are full of NULs, and each letter would be taken for a path.
+  if list is [0xff, 0xfe, ..] | [0xfe, 0xff, ..] | [0, 0, 0xfe, 0xff, ..] {
+    fail error.other("the list is in UTF-16 or UTF-32, so save it as UTF-8")
+  }
+
   lines = if list.has(0) {
     list.split(0).list()
   } else {
