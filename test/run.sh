@@ -64,5 +64,11 @@ expect_text err 'no such file or folder'
 expect_exit 2 "$PROGRAM" show -g no-such-group tree
 expect_text err "there's no group named"
 
+# getent would keep just the low 32 bits of these, and find group 0.
+for number in 4294967296 +4294967296 -4294967296 ' 4294967296'; do
+  expect_exit 2 "$PROGRAM" show --group="$number" tree
+  expect_text err "there's no group named"
+done
+
 expect_exit 0 "$PROGRAM" --help
 expect_text out usage
