@@ -12,10 +12,17 @@ const lookup_timeout = 1m
 pub fn group_id(name: Str) -> Int {
   if parse_id(name) is some(id) { return id }
 
+  // getent would read this as a number too, and wrap it around to some other group's.
+  if name.trim_start().trim_prefix("+").trim_prefix("-").bytes.all(byte => byte.is_digit()) {
+    fail no_such_group(name)
+  }
+
   answer = exec.run("/usr/bin/getent -- group {exec.any_argument(name)}", timeout: lookup_timeout)
-  line = answer.output_if_ok() else fail error.other("there's no group named {name}")
+  line = answer.output_if_ok() else fail no_such_group(name)
   parse_id(line.split(':').get(2) else []) else fail error.other("getent's answer is malformed")
 }
+
+fn no_such_group(name: Str) -> error.Error { error.other("there's no group named {name}") }
 
 // Returns the account that the program is running as.
 pub fn operator() -> Account {
