@@ -217,6 +217,19 @@ test "the system is asked whether an owner could get in before" with scenarios {
   })
 }
 
+// The owner of this top isn't a member, and would come to read the paper.
+const outsiders_tree = "./ 0700 staff owner=7\na 0600 council"
+
+test "an owner isn't mistaken for a user whose name is that number" with scenarios {
+  with_tree(outsiders_tree, () => {
+    // `id` tries its argument as a name first, unless it begins with a plus sign.
+    Exec.register("/usr/bin/id", Script { steps: [:stdout("100\n")] }, ["7"])
+    Exec.register("/usr/bin/id", Script { steps: [:stdout("60\n")] }, ["+7"])
+    expect run_command("apply -g 100 tree -", input: "a").exit_code == 1
+    expect modes_now(outsiders_tree) == "0700 0600"
+  })
+}
+
 test "a closed folder above the tree is reported, and the tree is made ready for it"
     with scenarios {
   tree = "./ 0750 staff\na 0640 staff\nb 0640 staff"
