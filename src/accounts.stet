@@ -42,7 +42,9 @@ pub fn groups_of_users(tree: Tree) -> Map<Int, List<Int>> {
   var found = Map<Int, List<Int>>()
   for user in users {
     if user == root_user { continue }
-    answer = exec.run("/usr/bin/id -G {user}", timeout: lookup_timeout)
+
+    // Without the plus sign, `id` would prefer a user whose name is this number.
+    answer = exec.run("/usr/bin/id -G +{user}", timeout: lookup_timeout)
     line = answer.output_if_ok() else continue
     found[user] = line.words().map(word => {
       parse_id(word) else fail error.other("id's answer is malformed")

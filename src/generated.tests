@@ -280,7 +280,7 @@ test "apply leaves a random tree with the planned modes, and reports it truly" (
     main_host().run_function(() => machines.create(tree))
     for user, groups in request.user_groups {
       line = groups.map(group => "{group}").join(" ")
-      Exec.register("/usr/bin/id", Script { steps: [:stdout("{line}\n")] }, ["{user}"])
+      Exec.register("/usr/bin/id", Script { steps: [:stdout("{line}\n")] }, ["+{user}"])
     }
 
     flag = if request.allows_others { "--allow-others" } else { "" }

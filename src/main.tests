@@ -204,13 +204,13 @@ test "a mount inside the tree is neither entered nor changed" with scenarios {
 
 test "the system is asked whether an owner could get in before" with scenarios {
   with_tree("./ 0770 council\na 0640 staff\nold 0600 council owner=7", () => {
-    Exec.register("/usr/bin/id", Script { steps: [:stdout("100 50\n")] }, ["7"])
+    Exec.register("/usr/bin/id", Script { steps: [:stdout("100 50\n")] }, ["+7"])
     expect run_command("plan -g 100 tree -", input: "a").exit_code == 0
 
     // They've left the council, or the system doesn't know them.
     is_known = each(true, false)
     script = if is_known { Script { steps: [:stdout("100\n")] } } else { Script { code: 1 } }
-    Exec.register("/usr/bin/id", script, ["7"])
+    Exec.register("/usr/bin/id", script, ["+7"])
     reason = "opening the way would let user 7 get to old, which they own (use chown)"
     expect run_command("plan -g 100 tree -", input: "a")
       == CommandResult { exit_code: 1, stdout: "refused  a: {reason}\n" }
