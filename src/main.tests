@@ -230,6 +230,20 @@ test "an owner isn't mistaken for a user whose name is that number" with scenari
   })
 }
 
+test "an owner gains nothing from a lookup that fails" with scenarios {
+  // The second owner is a member who's in the council too, and so is kept from their old file.
+  (tree, modes) = each(
+    (outsiders_tree, "0700 0600"),
+    ("./ 0701 council\na 0640 staff\nold 0600 staff owner=7", "0700 0640 0600"),
+  )
+  with_tree(tree, () => {
+    // `id` says "no such user" when the directory service is down, too.
+    Exec.register("/usr/bin/id", Script { code: 1 })
+    expect run_command("apply -g 100 tree -", input: "a").exit_code == 1
+    expect modes_now(tree) == modes
+  })
+}
+
 test "a closed folder above the tree is reported, and the tree is made ready for it"
     with scenarios {
   tree = "./ 0750 staff\na 0640 staff\nb 0640 staff"
