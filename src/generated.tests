@@ -14,8 +14,13 @@ import ./sketches { council, finance, staff }
 import ./steps { Step }
 import ./trees { Inode, Kind, Tree }
 
-// `acls` is by inode, and has what the program doesn't read or couldn't.
-data Case { tree: Tree, request: Request, operator: Account, acls: Map<Size, FullAcl> = Map() }
+data Case {
+  tree: Tree,
+  request: Request,
+  operator: Account,
+  acls: Map<Size, FullAcl> = Map(),  // by inode, with what the program doesn't read or couldn't
+  unknown_users: Map<Int, List<Int>> = Map(),  // the groups of those whom it couldn't look up
+}
 
 fn pick<T: Copy>(edit rng: random.Rng, choices: [T]) -> T { copy choices[rng.below(choices.size)] }
 
@@ -145,8 +150,9 @@ fn with_inodes(tree: Tree, inodes: [Inode]) -> Tree {
 fn expect_rules_kept(case: Case) {
   (plan, all_steps) = plan_and_steps(case) else return
   (tree, papers) = (case.tree, case.request.papers)
-  people = model.everyone(case.request.user_groups)
-    .map(person => model.under_acls(person, tree, case.acls))
+  people = (model.everyone(case.request.user_groups) + model.people_of(case.unknown_users)).map(
+    person => model.under_acls(person, tree, case.acls)
+  )
   before = model.original_modes(tree)
   var now = copy before
   for step in all_steps {
@@ -182,6 +188,17 @@ test "every state on the way keeps the rules" (seed: u32) {
 test "ACLs, mount points and what couldn't be examined break no rule" (seed: u32) {
   expect_rules_kept(odd_case(seed))
   expect_same_steps_on_resuming(odd_case(seed))
+}
+
+fn with_lookups_failing(take case: Case) -> Case {
+  case.unknown_users = replace(edit case.request.user_groups, Map())
+  case
+}
+
+test "no rule is broken if nobody's groups can be looked up" (seed: u32) {
+  case = with_lookups_failing(odd_case(seed))
+  expect_rules_kept(case)
+  expect_same_steps_on_resuming(case)
 }
 
 test "in a tree of root's and the group's, every request is met" (seed: u32) {
@@ -260,6 +277,7 @@ test "every state on the way keeps the rules, in thousands of trees" {
   for seed in 0..5000 {
     expect_rules_kept(random_case(u32(seed), is_easy: false))
     expect_rules_kept(odd_case(u32(seed)))
+    expect_rules_kept(with_lookups_failing(random_case(u32(seed), is_easy: false)))
   }
 }
 

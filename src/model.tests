@@ -48,7 +48,11 @@ pub fn everyone(owners: Map<Int, List<Int>>) -> List<Person> {
     people.push(Person { user: stranger, groups })
   }
 
-  people + owners.map((user, groups) => Person { user, groups })
+  people + people_of(owners)
+}
+
+pub fn people_of(users: Map<Int, List<Int>>) -> List<Person> {
+  users.map((user, groups) => Person { user, groups })
 }
 
 // An owner can give themselves any right.
