@@ -39,8 +39,8 @@
 - A paper whose mode can't change is still shared if that mode is right already.
 - A paper that belongs to another group, and has several names in the tree, needs `--allow-others`.
 - Papers are refused if the way to them would let someone get to an unlisted file or a folder that
-  they own, since an owner can change any mode. A user whom the system doesn't know counts as a
-  member of just the group.
+  they own, since an owner can change any mode. A user whom the system doesn't know may be in any
+  groups, since that's also its answer while a directory service is down.
 - The owner of a folder on the way may be outside the group. Without `--allow-others` they gain
   nothing either. The one exception is that anyone may get to a shared paper that they own.
 - A paper or a folder on the way that has an ACL is refused. A neighbor's ACL is shut off, by

@@ -9,8 +9,7 @@ pub data Request {
   group: Int,
   papers: List<Size>,           // the listed entries
   allows_others: Bool = false,  // whether people outside the group may come to read the papers
-  // the groups of each owner, and of each user whom an ACL names. One who's unknown counts as a
-  // member.
+  // the groups of each owner, and of each user whom an ACL names, if the system knows them
   user_groups: Map<Int, List<Int>> = Map(),
 }
 
@@ -118,8 +117,9 @@ fn Planner.exposes_acl(self, inode: Inode, here: Arrivals) -> Bool {
   // A member who is in the inode's own group too may keep what they had, like the rest of that
   // group.
   acl.named_users.any(user => {
-    groups = @groups_of(user)
-    user != root_user and groups.has(here.group) and not groups.has(inode.group)
+    user != root_user and @could_be(user, person => {
+      @is_in(person, here.group) and not @is_in(person, inode.group)
+    })
   })
 }
 
@@ -207,7 +207,8 @@ fn Planner.neighbor_obstacle(self, at: Size, is_paper: Bool) -> Obstacle? {
 // Whether opening the folders above the entry would let its owner get to it for the first time.
 fn Planner.lets_owner_in(self, at: Size) -> Bool {
   inode = @tree.inode_at(at)
-  inode.owner != root_user and inode.kind is not :symlink and @passage(inode.owner, at) is :let_in
+  if inode.owner == root_user or inode.kind is :symlink { return false }
+  @could_be(inode.owner, person => @passage(inode.owner, person, at) is :let_in)
 }
 
 // The group's own folder keeps out everyone else, except its owner. Returns whether that's someone
@@ -220,25 +221,44 @@ fn Planner.could_show_outside_owner(self, at: Size) -> Bool {
   user = @tree.inode_at(gate).owner
   inode = @tree.inode_at(at)
   if user == root_user or user == inode.owner { return false }
-  groups = @groups_of(user)
-  if groups.has(@request.group) { return false }
 
-  match @passage(user, at) {
-    :kept_out => false
-    :let_in => true
-    :as_before => not inode.mode.rights_of(groups.has(inode.group)).can_read
-  }
+  @could_be(user, person => {
+    if @is_in(person, @request.group) { return false }
+    match @passage(user, person, at) {
+      :kept_out => false
+      :let_in => true
+      :as_before => not inode.mode.rights_of(@is_in(person, inode.group)).can_read
+    }
+  })
 }
 
-fn Planner.groups_of(self, user: Int) -> List<Int> {
-  @request.user_groups.get(user) else [@request.group]
+// The groups that a user is in, or a guess at them.
+type Membership = known([Int]) | guessed(is_member: Bool, is_in_other_groups: Bool)
+
+// Whether the test holds for the user. A lookup also fails while a directory service is down, so
+// an unknown user may be in any groups. Each mode has only two classes, so four guesses are enough.
+fn Planner.could_be(self, user: Int, test: fn(Membership) -> Bool) -> Bool {
+  if @request.user_groups.get(user) is some(groups) { return test(:known(groups)) }
+  [true, false].any(
+    is_member => test(:guessed(is_member, true)) or test(:guessed(is_member, false))
+  )
+}
+
+fn Planner.is_in(self, person: Membership, group: Int) -> Bool {
+  match person {
+    :known(groups) => groups.has(group)
+    :guessed(is_member, is_in_other_groups) => if group == @request.group {
+      is_member
+    } else {
+      is_in_other_groups
+    }
+  }
 }
 
 type Passage = kept_out | let_in | as_before
 
 // Returns whether the user would get to the entry if the folders above it were opened.
-fn Planner.passage(self, user: Int, at: Size) -> Passage {
-  groups = @groups_of(user)
+fn Planner.passage(self, user: Int, person: Membership, at: Size) -> Passage {
   var here = at, was_kept_out = false
   while here != top {
     here = @tree.entries[here].parent
@@ -246,7 +266,7 @@ fn Planner.passage(self, user: Int, at: Size) -> Passage {
     if folder.owner == user { continue }
 
     opened = shared_mode(folder, folder.mode, @arrivals[here], to_pass)
-    is_in_group = groups.has(folder.group)
+    is_in_group = @is_in(person, folder.group)
     if not opened.rights_of(is_in_group).can_execute { return :kept_out }
     if not folder.mode.rights_of(is_in_group).can_execute { was_kept_out = true }
   }
