@@ -257,3 +257,16 @@ test "a closed folder above the tree is reported, and the tree is made ready for
     expect run_command("apply -g 100 tree -", input: "").exit_code == 0
   })
 }
+
+test "a folder above the tree that keeps out only some members is reported too" with scenarios {
+  with_tree("./ 0750 staff\na 0640 staff", () => {
+    main_host().run_function(() => {
+      file_details.chown("/here", 0, sketches.council)
+      file_details.chmod("/here", 0o701)
+    })
+
+    reason = "it may keep some members out, but is above the tree and is left unchanged"
+    expect run_command("apply -g 100 tree -", input: "a")
+      == CommandResult { exit_code: 1, stdout: "shared   a\nblocked  /here: {reason}\n" }
+  })
+}
