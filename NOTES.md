@@ -47,7 +47,8 @@
   clearing its group's bits, if anyone new can get to it, or if it names the group, or a member who
   isn't in the file's own group.
 - Symbolic links in the tree are never followed, and mounts in it are never entered.
-- If a folder above the tree keeps the group out, the tree is still made ready.
+- If a folder above the tree keeps the group out, the tree is still made ready. Such a folder is
+  judged by its mode and its ACL, or by its mode alone if the operator can't open it.
 - An empty list closes the tree to the group. A list that has a NUL is split at NULs, as from
   `find -print0`. Otherwise empty lines, carriage returns at the ends of lines and a byte-order mark
   are ignored. A list that begins with the mark of UTF-16 or UTF-32 is an error.

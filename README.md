@@ -34,7 +34,7 @@ prints
 | `shared` | Every member can read this paper, unless there's a `blocked` line |
 | `refused` | This request can't be met, and why. The others still are |
 | `linked` | This file has hard links outside the tree, and is left unchanged |
-| `blocked` | A folder above the tree keeps the group out |
+| `blocked` | A folder above the tree keeps the group out, or may keep out some members |
 | `readable`, `listable` | From `show`: someone who is in just this group can read or list it |
 | `unsure` | From `show`: its mode may not tell what they can read there |
 

@@ -5,7 +5,7 @@ import file_details
 import io
 import unix
 import ./accounts
-import ./approach
+import ./approach { Barrier }
 import ./changes
 import ./papers
 import ./proposals { Job, Proposal }
@@ -62,7 +62,7 @@ const stopped_partway: u8 = 3
 
 fn show(top_path: Path, group: Int) -> u8 {
   tree = scan.read_tree(io.Folder.open_to_read(top_path))
-  io.write_stdout(report.closed_above(approach.closed_folder(top_path, group)))
+  io.write_stdout(report.barrier(approach.find_barrier(top_path, group)))
   io.write_stdout(report.current_access(tree, group))
   all_met
 }
@@ -71,13 +71,13 @@ fn plan(top_path: Path, job: Job) -> u8 {
   claim never uses files except [files.read, accounts.groups_of_users]
 
   proposal = proposals.make(io.Folder.open_to_read(top_path), job)
-  closed_above = approach.closed_folder(top_path, job.group)
+  barrier = approach.find_barrier(top_path, job.group)
   steps = proposal.approved.steps
   for step in steps.tightenings + steps.openings {
     io.write_stdout(report.step(proposal.approved.tree, step))
   }
 
-  conclude(proposal, closed_above)
+  conclude(proposal, barrier)
 }
 
 fn apply(top_path: Path, job: Job) -> u8 {
@@ -96,18 +96,18 @@ fn apply(top_path: Path, job: Job) -> u8 {
   }
 
   proposal = proposals.make(top_folder, job)
-  closed_above = approach.closed_folder(top_path, job.group)
+  barrier = approach.find_barrier(top_path, job.group)
   {
     changes.carry_out(top_folder, proposal.approved)
-    conclude(proposal, closed_above)
+    conclude(proposal, barrier)
   } catch e {
     io.report(stopped_partway, "open-only: stopped partway, and can be run again: {e}")
   }
 }
 
-fn conclude(proposal: Proposal, closed_above: Text?) -> u8 {
-  io.write_stdout(report.findings(proposal) + report.closed_above(closed_above))
-  is_blocked = closed_above is not none and not proposal.approved.plan.outcomes.is_empty()
+fn conclude(proposal: Proposal, barrier: Barrier?) -> u8 {
+  io.write_stdout(report.findings(proposal) + report.barrier(barrier))
+  is_blocked = barrier is not none and not proposal.approved.plan.outcomes.is_empty()
   if proposal.meets_every_request() and not is_blocked { all_met } else { some_refused }
 }
 

@@ -9,7 +9,7 @@ pub data Rights { can_read: Bool = false, can_write: Bool = false, can_execute: 
 
 pub const no_rights = Rights {}
 
-fn Rights.of_digit(digit: Int) -> Rights {
+pub fn Rights.of_digit(digit: Int) -> Rights {
   Rights { can_read: (digit & 4) != 0, can_write: (digit & 2) != 0, can_execute: (digit & 1) != 0 }
 }
 

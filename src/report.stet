@@ -1,6 +1,7 @@
 // The lines that the program prints. Each begins with a word that says what kind of line it is.
 import system
 import ./access
+import ./approach { Barrier }
 import ./modes { no_rights }
 import ./planner { Obstacle }
 import ./proposals { Proposal }
@@ -37,12 +38,14 @@ fn doubt_about(inode: Inode) -> Str? {
   none
 }
 
-pub fn closed_above(folder: Text?) -> Text {
-  path = folder else return ""
-  line(
-    "blocked",
-    "{escaped(path)}: it keeps the group out, but is above the tree and is left unchanged",
-  )
+pub fn barrier(found: Barrier?) -> Text {
+  folder = found else return ""
+  effect = match folder.keeps_out {
+    :the_group => "it keeps the group out"
+    :some_members => "it may keep some members out"
+  }
+
+  line("blocked", "{escaped(folder.path)}: {effect}, but is above the tree and is left unchanged")
 }
 
 pub fn step(tree: Tree, change: Step) -> Text {
