@@ -164,6 +164,30 @@ test "apply meets the requests that it can, and leaves a file with outside links
   })
 }
 
+test "a paper that's taken off the list is reported if some members can still read it"
+    with scenarios {
+  with_tree("./ 0700 staff\na 0600 council\nb 0600 staff", () => {
+    expect run_command("apply -g 100 tree -", input: "a\nb").exit_code == 0
+    expected = """
+      tighten  0750 -> 0710 .
+      tighten  0644 -> 0640 a
+      kept     a: members who are also in group 50 keep their rights to it
+      shared   b
+
+      """
+    expect run_command("apply -g 100 tree -", input: "b") == CommandResult { stdout: expected }
+  })
+}
+
+test "an unlisted file is reported if it belongs to a member who can get to it" with scenarios {
+  with_tree("./ 0710 staff\na 0640 staff\nb 0600 staff owner=7\nc 0600 staff owner=8", () => {
+    Exec.register("/usr/bin/id", Script { steps: [:stdout("100\n")] }, ["+7"])
+    Exec.register("/usr/bin/id", Script { steps: [:stdout("60\n")] }, ["+8"])
+    expect run_command("plan -g 100 tree -", input: "a").stdout
+      == "kept     b: user 7 owns it, so no mode keeps them out\nshared   a\n"
+  })
+}
+
 test "a run stops if the disk ignores a new mode" with scenarios {
   scenarios.run(main, autostart: false, () => {
     main_host().edit_disk(disk => { disk.fixed_mode = 0o755 })
