@@ -8,6 +8,8 @@ import ./main
 import ./model { FullAcl, Person, read_bit, write_bit }
 import ./modes { Mode }
 import ./planner { Plan, Request }
+import ./proposals { Proposal }
+import ./report
 import ./restraints { Account }
 import ./safety
 import ./sketches { council, finance, staff }
@@ -285,6 +287,48 @@ test "every state on the way keeps the rules, in thousands of trees" {
 fn reported(output: Str, word: Str) -> List<Text> {
   lines = output.lines().map(line => line.words().list()).filter(words => words[0] == word)
   lines.map(words => "{words[1].trim_suffix(":")}").sorted()
+}
+
+fn is_at_or_below(tree: Tree, at: Size, paths: [Text]) -> Bool {
+  paths.has(tree.path(at)) or (at != 0 and is_at_or_below(tree, tree.entries[at].parent, paths))
+}
+
+fn expect_leftovers_reported(case: Case) {
+  (tree, request) = (case.tree, case.request)
+  (plan, _) = plan_and_steps(case) else return
+  proposal = Proposal {
+    restraints: restraints.find(tree, case.operator),
+    bad_lines: [],
+    approved: safety.approve(tree, request, plan) else panic("the plan breaks a rule"),
+  }
+
+  kept = reported(report.findings(proposal), "kept")
+  now = plan.modes.map(mode => mode.bits())
+  members = (model.everyone(request.user_groups) + model.people_of(case.unknown_users))
+    .filter(person => person.groups.has(staff) and person.user != case.operator.user)
+    .map(person => model.under_acls(person, tree, case.acls))
+  for at, entry in tree.entries {
+    is_paper = model.is_paper(tree, planner.shared_papers(plan.outcomes), at)
+    is_usable = members.any(person => model.may(tree, now, person, at, bit: 7))
+    if is_usable and not is_paper and tree.inode_at(at).kind is not :folder {
+      names = List
+        .filled_by(tree.entries.size, name => name)
+        .filter(name => tree.entries[name].inode == entry.inode)
+      expect names.any(name => is_at_or_below(tree, name, kept))
+    }
+
+    // A line is only printed without need where the program can't know.
+    if kept.has(tree.path(at)) and case.unknown_users.is_empty() and tree.inode_at(at).acl is none {
+      expect is_usable and not is_paper
+    }
+  }
+}
+
+test "each unlisted file that a member can still use is reported, or a folder above it" (
+  seed: u32,
+) {
+  expect_leftovers_reported(odd_case(seed))
+  expect_leftovers_reported(with_lookups_failing(odd_case(seed)))
 }
 
 test "apply leaves a random tree with the planned modes, and reports it truly" (seed: u32)
