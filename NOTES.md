@@ -1,6 +1,11 @@
 # Notes
 
 ## Open questions
+- **Should members lose what they can already use through another group?** Today they keep it, and
+  it's reported as `kept`, with no effect on the exit code. That includes a paper of another group's
+  that's taken off the list, whose group bit `apply` itself set, and a file that's saved in an open
+  folder later. Clearing those bits would lock the council out of its own files. But if everyone is
+  in the files' group, as with `users`, taking a paper off the list closes it to nobody.
 - **Who is "the group"?** SPEC.md doesn't say what else a member may be. A member may also be in
   any other group, and may own files in the tree, so the program guards against all of those. The
   price is that a neighbor can lose its own group's bits, if people in that group could be new there.
@@ -12,7 +17,7 @@
 - **What about a file that's saved just as its folder opens?** Modes alone can't keep rule 1 for
   that instant. The program shuts the folder again and stops, even if the file came just afterward.
 - **What about an unlisted file that a member owns, and can get to already?** It stays theirs to
-  read and write, despite rule 5, since an owner can change any mode. That isn't reported.
+  read and write, despite rule 5, since an owner can change any mode. It's reported as `kept`.
 
 ## Rules that must always hold
 1. No unlisted file becomes reachable and readable by the group, even between two steps.
@@ -32,6 +37,8 @@
   bits, and the set-ID and sticky bits, never change.
 - A neighbor loses its bits for everyone, and so does a folder on the way that belongs to the group.
   What's behind a closed folder is left as it is.
+- A `kept` line is for an unlisted file or a closed folder that's right beside the way, or for a
+  closed top. There's none for owning it if the owner is root or the operator.
 - A folder on the way that belongs to another group is opened for everyone to pass.
 - A mode can't change if the file has outside links, is a mount point, or isn't the operator's to
   change, or if the change would clear its set-group-ID bit. If such a file is a loose neighbor, its

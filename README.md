@@ -12,6 +12,10 @@ LIST has a path on each line, relative to TREE, and may be `-` for standard inpu
 as the owner of the files. Read the plan first: **whatever isn't listed is closed to the group**, and
 others may lose rights too. The output has each old mode, so keep it if you may want to go back.
 
+**Read the `kept` lines too, above all when you take a paper off the list.** A member may keep what
+they can already use as its owner, or through another group. To end that, use `chown`, or give the
+file to GROUP with `chgrp`, and run `apply` again.
+
 ## An example
 
     mkdir -m 700 /tmp/council /tmp/council/minutes
@@ -34,6 +38,7 @@ prints
 | `shared` | Every member can read this paper, unless there's a `blocked` line |
 | `refused` | This request can't be met, and why. The others still are |
 | `linked` | This file has hard links outside the tree, and is left unchanged |
+| `kept` | This isn't shared, but some members may still use it, or what's in it. The exit code ignores that |
 | `blocked` | A folder above the tree keeps the group out, or may keep out some members |
 | `readable`, `listable` | From `show`: someone who is in just this group can read or list it |
 | `unsure` | From `show`: its mode may not tell what they can read there |
@@ -75,7 +80,7 @@ go by mode bits, and are about people who aren't root and own nothing in the tre
 
 - Scanning the tree, reading the list, the report's text, and that the planner finds a plan that
   passes and doesn't refuse without need.
-- The rules on owners, ACLs and the folders above the tree.
+- The rules on owners, the other rules on ACLs, the `kept` lines, and the folders above the tree.
 - Noticing what others change during a run, beyond the file that a step is for. Before and after a
   step that lets anyone into a folder, `apply` looks at all that it leads to. It's proved to go on
   only if the first look passes. Which steps need the looks, what a look notices, and shutting the

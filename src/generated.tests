@@ -3,6 +3,7 @@ import exec { Script }
 import random
 import server/scenarios { main_host, run_command }
 import ./acls { Acl }
+import ./leftovers
 import ./machines
 import ./main
 import ./model { FullAcl, Person, read_bit, write_bit }
@@ -296,10 +297,12 @@ fn is_at_or_below(tree: Tree, at: Size, paths: [Text]) -> Bool {
 fn expect_leftovers_reported(case: Case) {
   (tree, request) = (case.tree, case.request)
   (plan, _) = plan_and_steps(case) else return
+  approved = safety.approve(tree, request, plan) else panic("the plan breaks a rule")
   proposal = Proposal {
     restraints: restraints.find(tree, case.operator),
     bad_lines: [],
-    approved: safety.approve(tree, request, plan) else panic("the plan breaks a rule"),
+    approved,
+    leftovers: leftovers.find(approved, case.operator.user),
   }
 
   kept = reported(report.findings(proposal), "kept")

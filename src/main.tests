@@ -110,6 +110,7 @@ test "plan explains each refusal, and names each file with outside links" with s
     open     0770 -> 0771 .
     linked   linked: it has hard links outside the tree, and is left unchanged
     linked   risky/loose: it has hard links outside the tree, and is left unchanged
+    kept     theirs: members who are also in group 50 keep their rights to it
     shared   fine
     refused  linked: it needs another mode, but it has hard links outside the tree
     refused  risky/paper: opening the way would expose risky/loose, which can't be tightened since it has hard links outside the tree
@@ -236,8 +237,9 @@ test "the system is asked whether an owner could get in before" with scenarios {
     script = if is_known { Script { steps: [:stdout("100\n")] } } else { Script { code: 1 } }
     Exec.register("/usr/bin/id", script, ["+7"])
     reason = "opening the way would let user 7 get to old, which they own (use chown)"
+    kept = "kept     .: members who are also in group 50 keep their rights to it\n"
     expect run_command("plan -g 100 tree -", input: "a")
-      == CommandResult { exit_code: 1, stdout: "refused  a: {reason}\n" }
+      == CommandResult { exit_code: 1, stdout: "{kept}refused  a: {reason}\n" }
   })
 }
 

@@ -2,6 +2,7 @@
 import error
 import io
 import ./accounts
+import ./leftovers { Leftover }
 import ./papers { BadLine }
 import ./planner { Request }
 import ./restraints { Account, Restraint }
@@ -14,6 +15,7 @@ pub data Proposal {
   restraints: List<Restraint?>,  // one for each inode
   bad_lines: List<BadLine>,
   approved: Approved,
+  leftovers: List<Leftover>,
 }
 
 pub fn make(top_folder: io.Folder, job: Job) -> Proposal {
@@ -44,7 +46,8 @@ pub fn make(top_folder: io.Folder, job: Job) -> Proposal {
   }
 
   approved = safety.approve(tree, request, plan) else panic("the plan breaks a rule")
-  Proposal { restraints: restrained, bad_lines: listed.bad_lines, approved }
+  left = leftovers.find(approved, job.operator.user)
+  Proposal { restraints: restrained, bad_lines: listed.bad_lines, approved, leftovers: left }
 }
 
 pub fn Proposal.meets_every_request(self) -> Bool {

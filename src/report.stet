@@ -2,6 +2,7 @@
 import system
 import ./access
 import ./approach { Barrier }
+import ./leftovers { Leftover }
 import ./modes { no_rights }
 import ./planner { Obstacle }
 import ./proposals { Proposal }
@@ -54,7 +55,8 @@ pub fn step(tree: Tree, change: Step) -> Text {
   line(word, "{change.from.octal()} -> {change.to.octal()} {path}")
 }
 
-// Names the files that have links outside the tree, and says what came of each line of the list.
+// Names the files that have links outside the tree and those that some members keep, and says what
+// came of each line of the list.
 pub fn findings(proposal: Proposal) -> Text {
   tree = proposal.approved.tree
   var text = ""
@@ -69,6 +71,8 @@ pub fn findings(proposal: Proposal) -> Text {
     }
   }
 
+  for leftover in proposal.leftovers { text.add(kept(tree, leftover)) }
+
   for outcome in proposal.approved.plan.outcomes {
     paper = name(tree, outcome.paper)
     text.add(match outcome.obstacle {
@@ -82,6 +86,17 @@ pub fn findings(proposal: Proposal) -> Text {
   }
 
   text
+}
+
+fn kept(tree: Tree, leftover: Leftover) -> Text {
+  inode = tree.inode_at(leftover.at)
+  reason = match leftover.capacity {
+    :owner => "user {inode.owner} owns it, so no mode keeps them out"
+    :own_group => "members who are also in group {inode.group} keep their rights to it"
+    :acl => "its ACL may still give some members rights to it"
+  }
+
+  line("kept", "{name(tree, leftover.at)}: {reason}")
 }
 
 fn explain(tree: Tree, obstacle: Obstacle) -> Text {

@@ -50,12 +50,19 @@ expect("show", GROUP, "", 0, ["unsure   a: it has an ACL", "unsure   b: it has a
 
 # For a group that the ACL of b names, that file is closed and the other is left as it is.
 os.chmod("tree/c", 0o644)
-expect("plan", GROUP + 2, "c", 0, ["tighten  0640 -> 0600 b", "shared   c"])
+KEPT = "kept     {}: its ACL may still give some members rights to it"
+expect("plan", GROUP + 2, "c", 0, ["tighten  0640 -> 0600 b", KEPT.format("a"), "shared   c"])
 
-# A user whom the system doesn't know counts as a member. The user "nobody" is known, and isn't one.
+# A user whom the system doesn't know may be a member. The user "nobody" is known, and isn't one.
 make_file("tree/d", named_user=3_999_999)
 make_file("tree/e", named_user=pwd.getpwnam("nobody").pw_uid)
-expect("plan", GROUP + 2, "c", 0, ["tighten  0640 -> 0600 b", "tighten  0640 -> 0600 d", "shared   c"])
+expect("plan", GROUP + 2, "c", 0, [
+    "tighten  0640 -> 0600 b",
+    "tighten  0640 -> 0600 d",
+    KEPT.format("a"),
+    KEPT.format("e"),
+    "shared   c",
+])
 os.remove("tree/d")
 os.remove("tree/e")
 
