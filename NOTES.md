@@ -18,6 +18,11 @@
   that instant. The program shuts the folder again and stops, even if the file came just afterward.
 - **What about an unlisted file that a member owns, and can get to already?** It stays theirs to
   read and write, despite rule 5, since an owner can change any mode. It's reported as `kept`.
+- **Should a member be able to hold up `apply`?** Anyone who can list the top folder can take its
+  flock, and then no paper can be withdrawn until their process is ended. A lock file that only the
+  operator can open would end that, but rule 7 allows no new file.
+- **Should a run go on tightening after a step fails?** Today it stops at once, as at an immutable
+  file, so papers that were taken off the list may stay readable. It exits with 3.
 
 ## Rules that must always hold
 1. No unlisted file becomes reachable and readable by the group, even between two steps.
@@ -56,6 +61,7 @@
 - Symbolic links in the tree are never followed, and mounts in it are never entered.
 - If a folder above the tree keeps the group out, the tree is still made ready. Such a folder is
   judged by its mode and its ACL, or by its mode alone if the operator can't open it.
+- A tree that's deeper than the limit on open files is an error.
 - An empty list closes the tree to the group. A list that has a NUL is split at NULs, as from
   `find -print0`. Otherwise empty lines, carriage returns at the ends of lines and a byte-order mark
   are ignored. A list that begins with the mark of UTF-16 or UTF-32 is an error.

@@ -74,7 +74,9 @@ go by mode bits, and are about people who aren't root and own nothing in the tre
   No step follows one that failed or was taken back. If `apply` exits with 0 or 1, it took them all.
 - A mode is only set on a file that was just seen to be the step's own, with the mode that the step
   starts from, and the owner, group and (unless it's a folder) count of links that the scan found.
+- A right is only added if the latest ACL lookup found none. That it was for the same file is tested.
 - The disk is synced between the last tightening and the first opening.
+- No line is printed between a folder's opening and the look that follows, since printing can wait.
 
 **Only tested:**
 
@@ -88,17 +90,22 @@ go by mode bits, and are about people who aren't root and own nothing in the tre
 
 Random trees with owners, hard links, ACLs and mount points are judged after each step by a separate
 model of Linux's rule, and runs are killed, raced and cut off from power on a simulated disk. No test
-reads a file as another user. A tree of a million files took 30 seconds and 460 MB to apply.
+reads a file as another user. A tree of a million files took about 30 seconds and 460 MB to apply.
 
 ## What it can't see
 
 - **What changes in the last moment before a step.** Linux can't look and set a mode in one call. A
   file that's saved or loosened between the look and the opening of its folder is exposed until the
   second look finds it. The folder is then shut again, and the run exits with 3. If the run is
-  killed in between, the folder stays open until the next one. A link that's made between a file's
-  last check and its change isn't noticed in time, and nor is a swap of what has to be changed by
-  name, such as a socket. So it's best if nobody works in the tree during a run.
+  killed in between, or the folder itself is moved or given another mode, it stays open until the
+  next run. A link that's made between a file's last check and its change isn't noticed in time, and
+  nor is a swap of what has to be changed by name, such as a socket. So it's best if nobody works in
+  the tree during a run.
 - **What changes afterward.** A new file in an opened folder is as loose as its author's umask, and
-  in a listable one its name shows. Use umask 077 there, and run `apply` again after changes.
+  in a listable one its name shows. Use umask 077 there, and run `apply` again after changes. A
+  folder's default ACL overrides the umask, and isn't reported, so remove it with `setfacl -k`.
+- **A file that's immutable or append-only** (`chattr`). If it needs a step, every run stops there
+  with 3 until the flag is cleared, and the files after it aren't tightened.
 - **Other ways in:** files and folders that are open already, a bind mount of part of the tree, and
-  the rules of an NFSv4 or Samba server.
+  the rules of an NFSv4 or Samba server. A socket, pipe or device that's bind-mounted into the tree
+  from the same disk isn't seen to be a mount point.
